@@ -1,0 +1,23 @@
+import ./layout { Piece, piece_count }
+import ./level { Level }
+import ./round { Round, Seeds }
+
+// A round whose swirl is over.
+pub fn stopped_round(diamonds: Int, speed: Int = 3, seed: Int = 1) -> Round {
+  var round = Round(Level { diamonds, speed }, Seeds { swirl: seed, diamonds: seed })
+  round.advance(60_000)
+  round
+}
+
+pub fn cubes_of(round: Round) -> List<Piece> {
+  List.filled_by(piece_count, i => Piece(i)).filter(piece => not round.diamonds.has(piece))
+}
+
+// The round after an answer that has this many cubes in place of its first diamonds.
+pub fn answered(take round: Round, mistakes: Int) -> Round {
+  picks = cubes_of(round)[..mistakes].list() + round.diamonds.keys()[mistakes..].list()
+  for piece in picks { expect round.toggle(piece) }
+
+  expect round.answer()
+  round
+}

@@ -1,0 +1,131 @@
+// One round, from the drop to the answer.
+import random
+import ./film { Film, Frame }
+import ./layout { Piece, are_apart, piece_count, separate_distance }
+import ./level { Level }
+
+pub type Phase = dropping | swirling | picking | answered
+
+// What became of a piece. A `lost` one is a diamond that wasn't picked, and a `wrong` one is a cube
+// that was.
+pub type Verdict = found | lost | wrong | ice
+
+// The swirl and the choice of diamonds each have a seed, so that neither says anything of the
+// other.
+pub data Seeds { swirl: Int, diamonds: Int }
+
+pub type Round {
+  pub readonly level: Level,
+  pub readonly film: Frozen<Film>,
+  pub readonly diamonds: Set<Piece>,
+  pub readonly picks: Set<Piece> = Set<Piece>(),
+  pub readonly clock_ms: u16 = 0,
+  is_answered: Bool = false,
+}
+  claim @diamonds.size == @level.diamonds
+  claim @picks.size <= @level.diamonds
+  claim if @is_answered { @picks.size == @level.diamonds }
+  claim if not @picks.is_empty() { @clock_ms >= drop_ms(@level) + @film.duration_ms() }
+
+// How long the diamonds take to fall, glint and frost over. More of them are shown for longer.
+pub fn drop_ms(level: Level) -> Int { 2400 + 350 * level.diamonds }
+
+pub fn Round.new(level: Level, seeds: Seeds) -> Round {
+  // The pieces move in the same way whichever of them are diamonds, and however many.
+  claim identical(result.film, Frozen.of(Film(level.speed, seeds.swirl)))
+  claim result.level == level and result.phase() == :dropping
+
+  var rng = random.new(seeds.diamonds), diamonds = Set<Piece>()
+  while diamonds.size < level.diamonds { diamonds.add(rng.below(piece_count)) }
+
+  Round { level, film: Frozen.of(Film(level.speed, seeds.swirl)), diamonds }
+}
+
+// The time in the film, which is negative during the drop.
+pub fn Round.film_ms(self) -> Int { Int(@clock_ms) - drop_ms(@level) }
+
+pub fn Round.phase(self) -> Phase {
+  if @is_answered { return :answered }
+  if @film_ms() < 0 { return :dropping }
+  if @film_ms() < @film.duration_ms() { :swirling } else { :picking }
+}
+
+pub fn Round.is_moving(self) -> Bool { @phase() is :dropping | :swirling }
+
+// Whether two rounds have the same diamonds in the same swirl.
+spec fn is_same_deal(a: Round, b: Round) -> Bool {
+  a.level == b.level and identical(a.diamonds, b.diamonds) and identical(a.film, b.film)
+}
+
+pub fn Round.advance(edit self, elapsed_ms: u16) {
+  claim is_same_deal(self, old self) and identical(@picks, old @picks)
+  claim @film_ms() == min(old @film_ms() + elapsed_ms, @film.duration_ms())
+
+  @clock_ms = u16(min(Int(@clock_ms) + elapsed_ms, drop_ms(@level) + @film.duration_ms()))
+}
+
+pub fn Round.picks_left(self) -> Int { @level.diamonds - @picks.size }
+
+// Picks a piece, or puts it back. Returns false if it's not the time, or there are no picks left.
+pub fn Round.toggle(edit self, piece: Piece) -> Bool {
+  claim is_same_deal(self, old self) and @phase() == old @phase()
+  claim result == (old @phase() == :picking and (old @picks.has(piece) or old @picks_left() > 0))
+  claim every other: Piece {
+    (@picks.has(other) != old @picks.has(other)) == (result and other == piece)
+  }
+
+  if @phase() != :picking { return false }
+  if @picks.swap_remove(piece) { return true }
+  @picks_left() > 0 and @picks.add(piece)
+}
+
+pub fn Round.can_answer(self) -> Bool { @phase() == :picking and @picks_left() == 0 }
+
+// Makes the picks final. It returns true at most once, so that a round can't be counted twice.
+pub fn Round.answer(edit self) -> Bool {
+  claim is_same_deal(self, old self) and identical(@picks, old @picks)
+  claim result == (old @phase() == :picking and @picks.size == @level.diamonds)
+  claim if result { @phase() == :answered } else { identical(self, old self) }
+
+  if not @can_answer() { return false }
+  @is_answered = true
+  true
+}
+
+pub fn Round.verdict(self, piece: Piece) -> Verdict {
+  judge(@diamonds.has(piece), @picks.has(piece))
+}
+
+table judge(is_diamond: Bool, is_picked: Bool) -> Verdict {
+  true  | true  => :found
+  true  | false => :lost
+  false | true  => :wrong
+  false | false => :ice
+}
+
+pub fn Round.pieces_with(self, verdict: Verdict) -> List<Piece> {
+  claim every piece: Piece { result.has(piece) == (@verdict(piece) == verdict) }
+
+  var pieces = List<Piece>()
+  for piece in 0..piece_count {
+    if @verdict(piece) == verdict { pieces.push(piece) }
+  }
+
+  pieces
+}
+
+pub fn Round.found_count(self) -> Int {
+  claim 0 <= result <= @level.diamonds
+  claim (result == @level.diamonds) == every diamond in @diamonds { @picks.has(diamond) }
+
+  @diamonds.count(diamond => @picks.has(diamond))
+}
+
+// Nobody is asked for an answer while a piece is near a napkin or another piece.
+pub proof fn tray_is_clear_for_picking(round: Round, a: Piece, b: Piece) {
+  require round.phase() == :picking, a != b
+
+  spec frame = round.film.frame_at(round.film_ms())
+  claim are_apart(frame.layout.spots[a], frame.layout.spots[b], separate_distance)
+  claim every napkin in frame.napkins { napkin.is_clear_of(frame.layout.spots[a]) }
+}
