@@ -20,7 +20,7 @@ pub data Frame {
   napkins: List<Napkin>,
   tilt: Vector = vec2(0.0, 0.0),
   bump: F64 = 0.0,
-}
+} where angles.size == piece_count
 
 // Whether every piece is uncovered and separate.
 pub fn Frame.is_clear(self) -> Bool {

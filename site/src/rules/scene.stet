@@ -1,0 +1,91 @@
+// Everything that the canvas shows at one instant. The painter is given a scene and nothing else,
+// so what a scene doesn't say can't be seen.
+import ./easing { blend, ramp }
+import ./film { Film, frame_ms }
+import ./layout { Piece, piece_count }
+import ./napkin { Napkin }
+import ./round { Round, Verdict, drop_ms }
+import ./spot { Vector }
+
+// Each of these runs from 0 to 1, and plain ice has them all at 0. `height` is how far a diamond
+// has yet to fall, and `glint` is the strength of its flash.
+pub data Look { gem: F64 = 0.0, height: F64 = 0.0, glint: F64 = 0.0 }
+
+pub type Ring = picked | judged(Verdict)
+
+pub data Pose { position: Vector, angle: F64 }
+pub data Sprite { pose: Pose, look: Look = Look {}, ring: Ring? = none }
+pub data Scene { sprites: List<Sprite>, napkins: List<Napkin>, tilt: Vector }
+
+// Screens don't refresh in step with the film, so this blends the frames on either side of the
+// time.
+pub fn pose_at(film: Film, time: Int, piece: Piece) -> Pose {
+  before = film.frame_at(time)
+  after = film.frame_at(time + frame_ms)
+  part = F64(max(time, 0) % frame_ms) / F64(frame_ms)
+  (from, to) = (before.layout.spots[piece].in_mm(), after.layout.spots[piece].in_mm())
+  Pose {
+    position: from + (to - from) * part,
+    angle: blend(before.angles[piece], after.angles[piece], part),
+  }
+}
+
+// The film at this time, with every piece shown as ice.
+pub fn Scene.of_ice(film: Film, time: Int) -> Scene {
+  frame = film.frame_at(time)
+  Scene {
+    sprites: List.filled_by(piece_count, piece => Sprite { pose: pose_at(film, time, piece) }),
+    napkins: frame.napkins,
+    tilt: frame.tilt,
+  }
+}
+
+// What the player sees of a round until it's answered.
+pub fn Scene.of_round(round: Round) -> Scene {
+  var scene = Scene.of_ice(round.film, max(round.film_ms(), 0))
+  if round.phase() == :dropping {
+    for order, piece in round.diamonds.keys() { scene.sprites[piece].look = dropping(round, order) }
+  }
+
+  for piece in round.picks { scene.sprites[piece].ring = :picked }
+
+  scene
+}
+
+// The diamonds land one after another, glint together, and have frosted over before anything moves.
+fn dropping(round: Round, order: Int) -> Look {
+  time = round.clock_ms
+  released = 300 + 200 * order
+  all_landed = 550 + 200 * round.level.diamonds
+  end = drop_ms(round.level)
+  Look {
+    gem: 1.0 - ramp(time, end - 750, end - 250),
+    height: 1.0 - ramp(time, released, released + 450),
+    glint: ramp(time, all_landed, all_landed + 250)
+      - ramp(time, all_landed + 350, all_landed + 1100),
+  }
+}
+
+// The tray that idles before the first round. It plays forward and back with three diamonds in
+// plain sight, and they take turns to twinkle.
+pub fn Scene.of_showcase(film: Film, clock_ms: Int) -> Scene {
+  length = max(film.duration_ms(), 1)
+  var scene = Scene.of_ice(film, length - (clock_ms % (2 * length) - length).abs())
+  for piece in 0..3 {
+    turn = (clock_ms + 1100 * piece + 300) % 3300
+    scene.sprites[piece].look = Look {
+      gem: 1.0,
+      glint: 0.7 * (ramp(turn, 0, 300) - ramp(turn, 300, 1000)),
+    }
+  }
+
+  scene
+}
+
+// From the first movement until the answer, the picture gives nothing away. Two rounds that differ
+// only in which pieces are diamonds look exactly the same.
+pub proof fn diamonds_look_like_ice(a: Round, b: Round) {
+  require a.phase() is :swirling | :picking
+  require identical(a.film, b.film), a.film_ms() == b.film_ms(), identical(a.picks, b.picks)
+  claim identical(Scene.of_round(a), Scene.of_round(b))
+}
