@@ -1,5 +1,3 @@
-import ./spot { mm }
-
 // How far a piece moves into this frame, in millimeters.
 fn step_length(film: Film, piece: Int, at: Int) -> F64 {
   (

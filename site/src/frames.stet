@@ -1,0 +1,21 @@
+// Counts the time from one of the screen's frames to the next.
+
+// After a longer gap than this, play goes on from where it was, and doesn't jump ahead.
+const longest_gap_ms = 250
+
+pub type FrameTimer { last_ms: Int? = none }
+
+pub fn FrameTimer.new() -> FrameTimer { FrameTimer {} }
+
+// Takes a frame's time, and returns the milliseconds since the one before.
+pub fn FrameTimer.lap(edit self, frame_time: F64) -> u16 {
+  now = frame_time.to_int_clamped(0, Int.max_value())
+  gap = now - (@last_ms else now)
+  @last_ms = now
+  u16(gap.clamp(0, longest_gap_ms))
+}
+
+test "fractions of a millisecond aren't lost, and a long gap counts as a short one" {
+  var timer = FrameTimer()
+  expect [100.0, 116.7, 133.3, 150.0, 9000.0].map(time => timer.lap(time)) == [0, 16, 17, 17, 250]
+}
