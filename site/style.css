@@ -7,6 +7,7 @@
   --radius: 0.6rem;
   --table: #07161b;
   --gold: #e9c87c;
+  --soft: #a9c2ca;
   --hairline: #e9c87c2e;
   background: var(--table);
 }
@@ -27,6 +28,8 @@ body { margin: 0; background: var(--table); }
 .masthead h1 { margin: 0 auto 0 0; color: var(--gold); font-size: 1.9rem; font-weight: 400; line-height: 1; letter-spacing: 0.14em; text-transform: uppercase; }
 .masthead h1 span { display: block; margin-top: 0.25rem; color: #cfe6f0; font-size: 1.1rem; font-style: italic; letter-spacing: 0.04em; text-transform: none; }
 
+.sidebar { grid-area: side; display: grid; grid-template-columns: minmax(0, 1fr); align-content: start; gap: 1rem; padding: 0.25rem 1.5rem 1rem; overflow-y: auto; }
+
 @media (max-aspect-ratio: 1), (max-width: 40rem) {
   .game {
     grid-template: "masthead" auto "stage" min(100vw, 62svh) "side" auto / minmax(0, 1fr);
@@ -36,6 +39,7 @@ body { margin: 0; background: var(--table); }
     background: radial-gradient(ellipse 110% 32rem at 50% 16rem, #14403f, #0c272b 55%, var(--table));
   }
 
+  .sidebar { box-sizing: border-box; justify-self: center; width: min(100%, 34rem); padding-inline: 1rem; }
   .masthead { align-items: center; padding: 0.7rem 1rem; }
   .masthead h1 { font-size: 1.25rem; }
   .masthead h1 span { margin-top: 0.1rem; font-size: 0.9rem; }

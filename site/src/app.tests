@@ -1,9 +1,92 @@
-import test_tabs { css, open_tab, role }
+import test_tabs { css, role, wait }
+import ./player { KnownDealer, chosen_level, detail, headline, open_game, play, wait_for_the_stop }
 
-with test_tabs
+with test_tabs, Dealer = KnownDealer {}
 
 test "the page opens on a tray of ice" {
-  tab = open_tab("/")
+  tab = open_game()
   expect tab.texts(css("h1")) == ["Diamonds in the Ice Bucket"]
   expect tab.is_visible(role(:img, "A tray of ice"))
+  expect chosen_level(tab) == ["3 diamonds", "12 cm/s"]
+}
+
+test "nothing can be picked until the tray has stopped" {
+  tab = open_game()
+  tab.click("Drop the diamonds")
+  expect headline(tab) == "Watch for the glint" and detail(tab) == "3 diamonds at 12 cm/s."
+  wait(4s)
+  expect headline(tab) == "Keep your eyes on them"
+  wait(8s)
+  expect tab.count(css(".piece")) == 0
+  wait(2s)
+  expect headline(tab) == "Pick out 3 diamonds" and tab.count(css(".piece")) == 16
+}
+
+test "the result says how many were found" {
+  (mistakes, title) = each((0, "You found all 3"), (1, "You found 2 of 3"), (3, "Nothing but ice"))
+  tab = open_game()
+  play(tab, 3, 3, mistakes)
+  expect headline(tab) == title
+}
+
+test "an answer needs exactly one pick for each diamond" {
+  tab = open_game()
+  tab.click("Drop the diamonds")
+  wait_for_the_stop(tab)
+  tab.click("Piece A")
+  expect detail(tab) == "Choose 2 more. If you've lost track, guess."
+  tab.click("Piece B")
+  expect tab.is_disabled("Check my picks")
+  tab.click("Piece C")
+  tab.click("Piece D")
+  expect detail(tab) == "You have no picks left. Choose one again to put it back."
+  tab.click("Piece B")
+  expect tab.is_disabled("Check my picks") and tab.is_visible(role(:img, "2 of 3 picked"))
+  tab.click("Piece D")
+  expect tab.texts(css(".piece[aria-pressed=true]")) == ["A", "C", "D"]
+  expect tab.is_focused("Check my picks")
+}
+
+test "the level stays within its limits, and the round is played at it" {
+  tab = open_game()
+  for _ in 0..2 { tab.click("Fewer diamonds") }
+  for _ in 0..7 { tab.click("Faster") }
+
+  expect tab.is_disabled("Fewer diamonds") and tab.is_disabled("Faster")
+  play(tab, 1, 10, 0)
+  expect headline(tab) == "You found it" and detail(tab) == "1 diamond at 40 cm/s."
+}
+
+test "a stopped round stays stopped, and the next one starts from the drop" {
+  tab = open_game()
+  tab.click("Drop the diamonds")
+  wait(11s)
+  tab.click("Stop this round")
+  wait(4s)
+  expect headline(tab) == "Don't blink"
+  tab.click("Drop the diamonds")
+  wait(3s)
+  expect headline(tab) == "Watch for the glint"
+}
+
+test "a double click doesn't start a round and then stop it" {
+  tab = open_game()
+  tab.double_click("Drop the diamonds")
+  expect headline(tab) == "Watch for the glint"
+}
+
+test "hiding the tab calls off a swirl, but keeps the picks of a tray that has stopped" {
+  tab = open_game()
+  tab.click("Drop the diamonds")
+  wait(5s)
+  tab.hide()
+  tab.show()
+  expect headline(tab) == "You looked away"
+
+  tab.click("Drop the diamonds")
+  wait_for_the_stop(tab)
+  tab.click("Piece A")
+  tab.hide()
+  tab.show()
+  expect tab.texts(css(".piece[aria-pressed=true]")) == ["A"]
 }

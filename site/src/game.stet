@@ -1,16 +1,79 @@
-// What's on the tray now.
+// The round that's on the tray, and the level of the next one.
+import ./dealer { Dealer }
 import ./frames { FrameTimer }
 import ./rules/film { Film }
+import ./rules/layout { Piece }
+import ./rules/level { Level }
+import ./rules/round { Round }
 import ./rules/scene { Scene }
+
+pub var round: Round? = none
+pub var next_level = Level { diamonds: 3, speed: 3 }
+
+// Why the last thing that happened didn't go as the player might expect.
+pub type Notice = looked_away | no_picks_left
+pub var notice: Notice? = none
 
 var showcase = Frozen.of(Film(2, 7))
 var showcase_ms = 0
 
-pub live scene = Scene.of_showcase(@showcase, @showcase_ms)
+pub live phase = @round?.phase()
+pub live is_moving = @round?.is_moving() else false
+
+pub live scene = match @round {
+  some(round) if round.phase() == :answered => Scene.of_truth(round, round.film_ms())
+  some(round) => Scene.of_round(round)
+  none => Scene.of_showcase(@showcase, @showcase_ms)
+}
+
+pub fn choose_level(level: Level) { @next_level = level }
+
+pub fn start() {
+  @round = Round(@next_level, Dealer.seeds())
+  @notice = none
+  Window.scroll_into_view("stage")
+}
+
+pub fn give_up() {
+  @round = none
+  @notice = none
+}
+
+pub fn toggle(piece: Piece) {
+  if @phase != some(:picking) { return }
+  if edit @round is some(round) {
+    @notice = if round.toggle(piece) { none } else { :no_picks_left }
+  }
+}
+
+pub fn answer() {
+  if edit @round is some(round) and round.answer() { @notice = none }
+}
+
+task play {
+  run while @is_moving
+
+  var timer = FrameTimer()
+  loop {
+    now = await Window.next_frame()
+    if edit @round is some(round) { round.advance(timer.lap(now)) }
+  }
+}
+
+// Nobody can follow diamonds in a tab that's hidden, so the round is called off.
+task watch_for_hiding {
+  run while @is_moving
+
+  while Window.is_visible() { await Window.wait_for(["visibilitychange"]) }
+
+  @notice = :looked_away
+  @round = none
+}
 
 task idle {
-  if Window.matches_media("(prefers-reduced-motion: reduce)") { return }
+  run while @round is none
 
+  if Window.matches_media("(prefers-reduced-motion: reduce)") { return }
   var timer = FrameTimer()
   loop {
     now = await Window.next_frame()

@@ -1,6 +1,7 @@
 // Paints a whole scene, from the tray upward.
 import browser
 import ../rules/scene { Scene }
+import ./marks { paint_ring }
 import ./napkins { paint_napkin }
 import ./shapes { Pen }
 import ./pieces { paint_piece }
@@ -26,6 +27,10 @@ pub fn paint_scene(pen: Pen, scene: Scene, pixels: Int) {
   // A diamond that's in plain sight goes on top, since it may be in the air.
   for sprite in scene.sprites {
     if sprite.look.gem > 0.0 { paint_piece(pen, sprite) }
+  }
+
+  for sprite in scene.sprites {
+    if sprite.ring is some(ring) { paint_ring(pen, sprite.pose.position, ring) }
   }
 
   for napkin in scene.napkins { paint_napkin(pen, napkin) }

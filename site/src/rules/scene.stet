@@ -52,6 +52,18 @@ pub fn Scene.of_round(round: Round) -> Scene {
   scene
 }
 
+// The film at this time, with the diamonds in plain sight and a verdict on each piece that matters.
+pub fn Scene.of_truth(round: Round, time: Int) -> Scene {
+  var scene = Scene.of_ice(round.film, time)
+  for piece, edit sprite in scene.sprites {
+    verdict = round.verdict(piece)
+    if verdict is :found | :lost { sprite.look = Look { gem: 1.0 } }
+    if verdict != :ice { sprite.ring = :judged(verdict) }
+  }
+
+  scene
+}
+
 // The diamonds land one after another, glint together, and have frosted over before anything moves.
 fn dropping(round: Round, order: Int) -> Look {
   time = round.clock_ms

@@ -11,3 +11,23 @@
 }
 
 canvas { display: block; width: 100%; max-width: none; height: 100%; }
+
+/* These are 54 mm wide, and resting pieces are at least 56 mm apart, so no two overlap. */
+.piece {
+  position: absolute;
+  width: calc(100% * 54 / 560);
+  height: calc(100% * 54 / 560);
+  min-height: 0;
+  padding: 0;
+  border-radius: 50%;
+  background: none;
+  translate: -50% -50%;
+  cursor: pointer;
+  touch-action: manipulation;
+}
+
+@media (hover: hover) { .piece:hover { background: #ffffff1a; } }
+
+/* The letters come a moment late, so that they don't startle the eye just as the tray stops. */
+.piece span { color: #06283d; font-size: max(0.7rem, 2.3cqmin); font-weight: 700; animation: appear 600ms 500ms both; }
+@keyframes appear { from { opacity: 0; } }

@@ -1,7 +1,9 @@
 // The table, with the canvas on it.
 import browser
 import ../game
-import ../paint/picture { paint_scene }
+import ../paint/picture { paint_scene, picture_mm }
+import ../rules/letters { lettered }
+import ../rules/round { Round }
 
 // The canvas is a little larger than the window's shorter side, since its corners may be cut off.
 fn pixels_for_window() -> Int {
@@ -37,6 +39,28 @@ pub view Stage() {
         role="img"
         aria-label="A tray of ice"
       ></canvas>
+      if game.round is some(round) and round.phase() == :picking { <PieceButtons round={round}/> }
     </div>
   </div>
 }
+
+// A clear button lies over each piece, so that it can be picked by pointer, finger or keyboard.
+view PieceButtons(round: Round) {
+  <div role="group" aria-label="Pieces">
+    for named in lettered(round.film) {
+      position = round.film.last_frame().layout.spots[named.piece].in_mm()
+      <button
+        class="plain piece"
+        style.left="{percent_across(position.x)}%"
+        style.top="{percent_across(position.y)}%"
+        aria-label="Piece {named.letter}"
+        aria-pressed={round.picks.has(named.piece)}
+        on.click={game.toggle(named.piece)}
+      >
+        <span>{named.letter}</span>
+      </button>
+    }
+  </div>
+}
+
+fn percent_across(millimeters: F64) -> F64 { 50.0 + 100.0 * millimeters / picture_mm }

@@ -1,0 +1,42 @@
+// What the page tests share: a dealer whose luck is known, and the steps of a round.
+import test_tabs { BrowserTab, becomes_true, css, open_blank_tab }
+import ./dealer { Dealer }
+import ./rules/helpers { cubes_of, stopped_round }
+import ./rules/letters { letter_of }
+import ./rules/round { Round, Seeds }
+
+// Every round that this deals is the one that `stopped_round` gives for its level.
+pub data KnownDealer {}
+
+pub KnownDealer is Dealer {
+  fn seeds(self) -> Seeds { Seeds { swirl: 1, diamonds: 1 } }
+}
+
+pub fn open_game() -> BrowserTab {
+  tab = open_blank_tab()
+  tab.resize(900, 600)
+  tab.visit("/")
+  tab.set_frame_rate(4)
+  tab
+}
+
+pub fn headline(tab: BrowserTab) -> Text { tab.texts(css(".panel h2"))[0] }
+pub fn detail(tab: BrowserTab) -> Text { tab.texts(css(".panel [role=status] p"))[0] }
+pub fn chosen_level(tab: BrowserTab) -> List<Text> { tab.texts(css("output")) }
+
+pub fn wait_for_the_stop(tab: BrowserTab) {
+  expect becomes_true(20s, () => tab.is_visible("Check my picks"))
+}
+
+pub fn button_for(round: Round, piece: Int) -> Text { "Piece {letter_of(round.film, piece)}" }
+
+// Plays the round that's on offer, and picks this many cubes in place of its first diamonds.
+pub fn play(tab: BrowserTab, diamonds: Int, speed: Int, mistakes: Int) {
+  round = stopped_round(diamonds, speed: speed)
+  tab.click(css(".panel button.primary"))
+  wait_for_the_stop(tab)
+  for piece in cubes_of(round)[..mistakes] { tab.click(button_for(round, piece)) }
+  for piece in round.diamonds.keys()[mistakes..] { tab.click(button_for(round, piece)) }
+
+  tab.click("Check my picks")
+}

@@ -1,0 +1,125 @@
+// What's happening in the round, and what to do next.
+import icons { Icon }
+import ../game
+import ../rules/level { Level, most_diamonds, top_speed }
+import ../rules/round { Round }
+import ./controls { StepButton, Stepper }
+import ./words { diamonds_text, level_text, speed_text }
+
+pub view Panel() {
+  live words = if game.round is some(round) { words_for(round) } else { welcome() }
+
+  <section class="panel" aria-label="The round">
+    <div role="status">
+      <h2>{@words.title}</h2>
+      <p>{@words.detail}</p>
+    </div>
+    match game.phase {
+      none => <NextRound label="Drop the diamonds"/>
+      some(:dropping) | some(:swirling) => <StepButton on.press={game.give_up()}>
+        "Stop this round"
+      </StepButton>
+      some(:picking) => if game.round is some(round) { <Picks round={round}/> }
+      some(:answered) => <NextRound label="Next round"/>
+    }
+  </section>
+}
+
+data Words { title: Text, detail: Text }
+
+fn welcome() -> Words {
+  if game.notice is some(:looked_away) {
+    return Words {
+      title: "You looked away",
+      detail: "That round doesn't count. Try another when you're ready.",
+    }
+  }
+
+  Words {
+    title: "Don't blink",
+    detail: "A thief is hiding diamonds in the ice. They glint once, and then they look just like "
+      + "the cubes. Follow them through the swirl, and pick them out when it stops.",
+  }
+}
+
+fn words_for(round: Round) -> Words {
+  count = round.level.diamonds
+  them = if count == 1 { "it" } else { "them" }
+  match round.phase() {
+    :dropping => Words { title: "Watch for the glint", detail: "{level_text(round.level)}." }
+    :swirling => Words { title: "Keep your eyes on {them}", detail: "{level_text(round.level)}." }
+    :picking => Words { title: "Pick out {diamonds_text(count)}", detail: picking_hint(round) }
+    :answered => outcome(round)
+  }
+}
+
+fn picking_hint(round: Round) -> Text {
+  if game.notice is some(:no_picks_left) {
+    return "You have no picks left. Choose one again to put it back."
+  }
+
+  if round.picks_left() == 0 {
+    return "Sure? You can still choose one again to put it back."
+  }
+
+  "Choose {round.picks_left()} {if round.picks.is_empty() { "on the tray" } else { "more" }}. If you've lost track, guess."
+}
+
+fn outcome(round: Round) -> Words {
+  (found, count) = (round.found_count(), round.level.diamonds)
+  title = match found {
+    _ if found == count => if count == 1 {
+      "You found it"
+    } else if count == 2 {
+      "You found both"
+    } else {
+      "You found all {count}"
+    }
+    0 => "Nothing but ice"
+    else => "You found {found} of {count}"
+  }
+
+  Words { title, detail: "{level_text(round.level)}." }
+}
+
+view Picks(round: Round) {
+  <div class="slots" role="img" aria-label="{round.picks.size} of {round.level.diamonds} picked">
+    for slot in 0..round.level.diamonds {
+      <span class.filled={slot < round.picks.size}><Icon name={icons.gem}/></span>
+    }
+  </div>
+  <StepButton
+    class="primary"
+    disabled={not round.can_answer()}
+    autofocus={round.can_answer()}
+    on.press={game.answer()}
+  >
+    "Check my picks"
+  </StepButton>
+}
+
+view NextRound(label: Str) {
+  live level = game.next_level
+
+  <div class="levels">
+    <Stepper
+      label="Diamonds"
+      shown={diamonds_text(@level.diamonds)}
+      less="Fewer diamonds"
+      more="More diamonds"
+      number={@level.diamonds}
+      most={most_diamonds}
+      on.set={game.choose_level(Level { ..@level, diamonds: value })}
+    />
+    <Stepper
+      label="Speed"
+      shown={speed_text(@level.speed)}
+      less="Slower"
+      more="Faster"
+      number={@level.speed}
+      most={top_speed}
+      on.set={game.choose_level(Level { ..@level, speed: value })}
+    />
+  </div>
+  <StepButton class="primary" on.press={game.start()}>{label}</StepButton>
+}
