@@ -1,6 +1,6 @@
 // The silver tray.
 import browser
-import math { tau }
+import math { pi, tau }
 import vectors { vec2 }
 import ../rules/layout { tray_radius }
 import ../rules/spot { Vector, mm, polar }
@@ -23,27 +23,32 @@ pub fn lean(pen: Pen, tilt: Vector) {
   pen.rotate(-direction)
 }
 
-pub fn paint_tray(pen: Pen, tilt: Vector) {
-  glow(pen, vec2(4.0, 10.0) - tilt * 12.0, 205.0, 250.0, ["#000c", "#0004", "#0000"])
-  paint_rim(pen, tilt.x * 0.3)
+pub fn paint_tray(pen: Pen) {
+  glow(pen, vec2(3.0, 8.0), 205.0, 245.0, ["#000c", "#0004", "#0000"])
+  paint_rim(pen)
   glow(pen, origin, 0.0, floor_radius + 1.0, ["#1c4256", "#183a4d", "#122e3f", "#0b1f2c"])
   paint_engraving(pen)
-
-  // The lamp's reflection slides uphill, and the meltwater runs down.
-  pen.save()
-  trace_circle(pen, origin, floor_radius + 1.0)
-  pen.clip()
-  glow(pen, vec2(-60.0, -75.0) - tilt * 45.0, 0.0, 190.0, ["#bfe6ff1f", "#bfe6ff0a", "#bfe6ff00"])
-  glow(pen, tilt * -26.0, 172.0, 232.0, ["#58b8e000", "#58b8e014", "#8fd8f540"])
-  pen.restore()
+  glow(pen, vec2(-40.0, -50.0), 0.0, 140.0, ["#bfe6ff1f", "#bfe6ff0d", "#bfe6ff00"])
 }
 
-fn paint_rim(pen: Pen, shine: F64) {
-  fill_with_silver(pen, rim_radius, 0.3 + shine)
+// A crescent of meltwater runs to the low side of the tray.
+pub fn paint_meltwater(pen: Pen, tilt: Vector) {
+  downhill = tilt.y.atan2(tilt.x)
+  for depth in [8.0, 17.0, 28.0] {
+    pen.begin_path()
+    pen.arc(0, 0, floor_radius, downhill - pi / 2.0, downhill + pi / 2.0)
+    shore = floor_radius - depth * tilt.length()
+    pen.ellipse(0, 0, shore, floor_radius, downhill, pi / 2.0, -pi / 2.0, counterclockwise: true)
+    fill(pen, "#6cc6ee12")
+  }
+}
+
+fn paint_rim(pen: Pen) {
+  fill_with_silver(pen, rim_radius, 0.3)
   stroke(pen, "#ffffff70", 0.7)
 
   // The inner wall faces the other way, so its highlights are turned.
-  fill_with_silver(pen, floor_radius + 9.0, 1.3 - shine)
+  fill_with_silver(pen, floor_radius + 9.0, 1.3)
   fill(pen, "#06141d73")
   stroke(pen, "#e9c87c", 1.1)
 

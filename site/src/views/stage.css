@@ -10,11 +10,13 @@
   translate: -50% -50%;
 }
 
-canvas { display: block; width: 100%; max-width: none; height: 100%; }
+#tray { display: block; width: 100%; max-width: none; height: 100%; }
 
 /* These are 54 mm wide, and resting pieces are at least 56 mm apart, so no two overlap. */
 .piece {
   position: absolute;
+  display: grid;
+  place-content: center;
   width: calc(100% * 54 / 560);
   height: calc(100% * 54 / 560);
   min-height: 0;

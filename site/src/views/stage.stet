@@ -1,7 +1,7 @@
 // The table, with the canvas on it.
 import browser
 import ../game
-import ../paint/picture { paint_scene, picture_mm }
+import ../paint/picture { paint_backdrop, paint_scene, picture_mm }
 import ../rules/letters { lettered }
 import ../rules/round { Round }
 
@@ -13,6 +13,7 @@ fn pixels_for_window() -> Int {
 
 pub view Stage() {
   var pixels = pixels_for_window()
+  var backdrop_pixels = 0
 
   task follow_window {
     loop {
@@ -25,12 +26,16 @@ pub view Stage() {
     restart on game.scene, @pixels
 
     await next_draw()
-    canvas = document.element("canvas#tray")
-    pen = canvas.get_context("2d") else return
-    paint_scene(pen, game.scene, @pixels)
+    backdrop = document.element("canvas#backdrop")
+    if @backdrop_pixels != @pixels { paint_backdrop(backdrop) }
+    @backdrop_pixels = @pixels
+
+    pen = document.element("canvas#tray").get_context("2d") else return
+    paint_scene(pen, game.scene, backdrop)
   }
 
   <div class="stage" id="stage">
+    <canvas id="backdrop" width={@pixels} height={@pixels} hidden></canvas>
     <div class="picture">
       <canvas
         id="tray"
