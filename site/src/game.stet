@@ -4,10 +4,12 @@ import ./frames { FrameTimer }
 import ./rules/film { Film }
 import ./rules/layout { Piece }
 import ./rules/level { Level }
+import ./rules/replay { Replay }
 import ./rules/round { Round }
 import ./rules/scene { Scene }
 
 pub var round: Round? = none
+pub var replay: Replay? = none
 pub var next_level = Level { diamonds: 3, speed: 3 }
 
 // Why the last thing that happened didn't go as the player might expect.
@@ -20,24 +22,26 @@ var showcase_ms = 0
 pub live phase = @round?.phase()
 pub live is_moving = @round?.is_moving() else false
 
-pub live scene = match @round {
-  some(round) if round.phase() == :answered => Scene.of_truth(round, round.film_ms())
-  some(round) => Scene.of_round(round)
-  none => Scene.of_showcase(@showcase, @showcase_ms)
+pub live scene = match (@replay, @round) {
+  (some(replay), _) => replay.scene()
+  (none, some(round)) => Scene.of_round(round)
+  (none, none) => Scene.of_showcase(@showcase, @showcase_ms)
 }
 
 pub fn choose_level(level: Level) { @next_level = level }
 
-pub fn start() {
-  @round = Round(@next_level, Dealer.seeds())
+fn put_on_tray(take next: Round?) {
+  @round = next
+  @replay = none
   @notice = none
+}
+
+pub fn start() {
+  put_on_tray(Round(@next_level, Dealer.seeds()))
   Window.scroll_into_view("stage")
 }
 
-pub fn give_up() {
-  @round = none
-  @notice = none
-}
+pub fn give_up() { put_on_tray(none) }
 
 pub fn toggle(piece: Piece) {
   if @phase != some(:picking) { return }
@@ -47,16 +51,26 @@ pub fn toggle(piece: Piece) {
 }
 
 pub fn answer() {
-  if edit @round is some(round) and round.answer() { @notice = none }
+  if edit @round is some(round) and round.answer() { @replay = Replay.of(round) }
+}
+
+pub fn play_or_pause() {
+  if edit @replay is some(replay) { replay.play_or_pause() }
+}
+
+pub fn pause_at(time: Int) {
+  if edit @replay is some(replay) { replay.pause_at(time) }
 }
 
 task play {
-  run while @is_moving
+  run while @is_moving or (@replay?.is_playing else false)
 
   var timer = FrameTimer()
   loop {
     now = await Window.next_frame()
-    if edit @round is some(round) { round.advance(timer.lap(now)) }
+    elapsed = timer.lap(now)
+    if edit @round is some(round) { round.advance(elapsed) }
+    if edit @replay is some(replay) { replay.advance(elapsed) }
   }
 }
 
@@ -66,8 +80,8 @@ task watch_for_hiding {
 
   while Window.is_visible() { await Window.wait_for(["visibilitychange"]) }
 
+  put_on_tray(none)
   @notice = :looked_away
-  @round = none
 }
 
 task idle {

@@ -1,7 +1,7 @@
 // Paints a whole scene, from the tray upward.
 import browser
-import ../rules/scene { Scene }
-import ./marks { paint_ring }
+import ../rules/scene { Scene, Sprite }
+import ./marks { paint_number, paint_pick, paint_place, paint_trail, paint_verdict }
 import ./napkins { paint_napkin }
 import ./shapes { Pen }
 import ./pieces { paint_piece }
@@ -32,18 +32,23 @@ pub fn paint_scene(pen: Pen, scene: Scene, backdrop: HTMLCanvasElement) {
   lean(pen, scene.tilt)
   pen.draw_image(backdrop, -picture_mm / 2.0, -picture_mm / 2.0, picture_mm, picture_mm)
   paint_meltwater(pen, scene.tilt)
-  for sprite in scene.sprites {
-    if sprite.look.gem == 0.0 { paint_piece(pen, sprite) }
-  }
+  for track in scene.tracks { paint_trail(pen, track) }
+  for pin in scene.pins { paint_place(pen, pin) }
 
-  // A diamond that's in plain sight goes on top, since it may be in the air.
-  for sprite in scene.sprites {
-    if sprite.look.gem > 0.0 { paint_piece(pen, sprite) }
-  }
+  paint_pieces(pen, scene.sprites)
 
-  for sprite in scene.sprites {
-    if sprite.ring is some(ring) { paint_ring(pen, sprite.pose.position, ring) }
-  }
-
+  pen.global_alpha = if scene.are_napkins_sheer { 0.3 } else { 1.0 }
   for napkin in scene.napkins { paint_napkin(pen, napkin) }
+
+  pen.global_alpha = 1.0
+  for track in scene.tracks { paint_verdict(pen, track) }
+  for pin in scene.pins { paint_number(pen, pin) }
+}
+
+// A diamond that's in plain sight goes on top, since it may be in the air.
+fn paint_pieces(pen: Pen, sprites: [Sprite]) {
+  for sprite in sprites.sorted_by(sprite => sprite.look.gem > 0.0) {
+    paint_piece(pen, sprite)
+    if sprite.is_picked { paint_pick(pen, sprite.pose.position) }
+  }
 }

@@ -11,11 +11,24 @@ import ./spot { Vector }
 // has yet to fall, and `glint` is the strength of its flash.
 pub data Look { gem: F64 = 0.0, height: F64 = 0.0, glint: F64 = 0.0 }
 
-pub type Ring = picked | judged(Verdict)
-
 pub data Pose { position: Vector, angle: F64 }
-pub data Sprite { pose: Pose, look: Look = Look {}, ring: Ring? = none }
-pub data Scene { sprites: List<Sprite>, napkins: List<Napkin>, tilt: Vector }
+pub data Sprite { pose: Pose, look: Look = Look {}, is_picked: Bool = false }
+
+// A piece that the replay follows. Its trail runs backward from where it is.
+pub data Track { verdict: Verdict, letter: Text, position: Vector, trail: List<Vector> }
+
+// The place of a close encounter. While that lasts, `pair` has where its two pieces are.
+pub data Pin { number: Int, position: Vector, pair: (Vector, Vector)? }
+
+// Only a replay has the last three.
+pub data Scene {
+  sprites: List<Sprite>,
+  napkins: List<Napkin>,
+  tilt: Vector,
+  are_napkins_sheer: Bool = false,
+  tracks: List<Track> = [],
+  pins: List<Pin> = [],
+}
 
 // Screens don't refresh in step with the film, so this blends the frames on either side of the
 // time.
@@ -47,19 +60,7 @@ pub fn Scene.of_round(round: Round) -> Scene {
     for order, piece in round.diamonds.keys() { scene.sprites[piece].look = dropping(round, order) }
   }
 
-  for piece in round.picks { scene.sprites[piece].ring = :picked }
-
-  scene
-}
-
-// The film at this time, with the diamonds in plain sight and a verdict on each piece that matters.
-pub fn Scene.of_truth(round: Round, time: Int) -> Scene {
-  var scene = Scene.of_ice(round.film, time)
-  for piece, edit sprite in scene.sprites {
-    verdict = round.verdict(piece)
-    if verdict is :found | :lost { sprite.look = Look { gem: 1.0 } }
-    if verdict != :ice { sprite.ring = :judged(verdict) }
-  }
+  for piece in round.picks { scene.sprites[piece].is_picked = true }
 
   scene
 }

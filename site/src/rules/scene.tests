@@ -1,4 +1,4 @@
-import ./helpers { answered, stopped_round }
+import ./helpers { stopped_round }
 import ./level { Level }
 import ./round { Seeds }
 
@@ -47,18 +47,7 @@ test "at the stop, the pieces are drawn where the last frame has them, and the p
   var round = stopped_round(3)
   expect round.toggle(11) and round.toggle(2)
   scene = Scene.of_round(round)
-  expect pieces_where(scene, sprite => sprite.ring == some(Ring.picked)) == [2, 11]
+  expect pieces_where(scene, sprite => sprite.is_picked) == [2, 11]
   expect scene.sprites.map(sprite => sprite.pose.position)
     == round.film.last_frame().layout.spots.map(spot => spot.in_mm())
-}
-
-test "the truth shows the real diamonds, and rings what was found, lost and wrongly picked" {
-  round = answered(stopped_round(4), 1)
-  scene = Scene.of_truth(round, each(0, 4000, 20_000))
-  expect pieces_where(scene, sprite => sprite.look.gem == 1.0) == round.diamonds.keys().sorted()
-  expect pieces_where(scene, sprite => sprite.ring is none).size == 11
-  for verdict in [Verdict.found, Verdict.lost, Verdict.wrong] {
-    expect pieces_where(scene, sprite => sprite.ring == some(Ring.judged(verdict)))
-      == round.pieces_with(verdict)
-  }
 }

@@ -1,0 +1,95 @@
+// An answered round's film, to be played again with the truth showing.
+import ./encounters { Encounter, encounters_in }
+import ./letters { letter_of }
+import ./layout { piece_count }
+import ./level { cm_per_second }
+import ./round { Round }
+import ./scene { Pin, Scene, Track, pose_at }
+
+// Playback slows down for this long on either side of an encounter's nearest moment.
+const slow_ms = 250
+
+const trail_cm = 13
+const trail_points = 28
+
+pub type Replay {
+  pub readonly round: Round,
+  pub readonly encounters: List<Encounter>,
+  pub readonly is_playing: Bool = false,
+  // In slow motion, less than a millisecond may pass in one frame.
+  playhead: F64,
+}
+  // There's no way to see the truth before answering.
+  claim @round.phase() == :answered
+
+// A replay opens on the tray as the player left it.
+pub fn Replay.of(round: Round) -> Replay? {
+  claim (result is none) == (round.phase() != :answered)
+
+  if round.phase() != :answered { return none }
+  Replay { round, encounters: encounters_in(round), playhead: F64(round.film.duration_ms()) }
+}
+
+pub fn Replay.duration_ms(self) -> Int { @round.film.duration_ms() }
+pub fn Replay.time_ms(self) -> Int { @playhead.to_int_clamped(0, @duration_ms()) }
+
+pub fn Replay.play_or_pause(edit self) {
+  if @time_ms() == @duration_ms() { @playhead = 0.0 }
+  @is_playing = not @is_playing
+}
+
+pub fn Replay.pause_at(edit self, time: Int) {
+  @playhead = F64(time.clamp(0, @duration_ms()))
+  @is_playing = false
+}
+
+pub fn Replay.advance(edit self, elapsed_ms: u16) {
+  if not @is_playing { return }
+  @playhead += F64(elapsed_ms) * @rate()
+  if @time_ms() == @duration_ms() { @pause_at(@duration_ms()) }
+}
+
+// Slow motion is half speed, or 6 cm/s if that's slower.
+fn Replay.rate(self) -> F64 {
+  if not @encounters.any(it => (it.time_ms() - @time_ms()).abs() <= slow_ms) { return 1.0 }
+  min(0.5, 6.0 / F64(cm_per_second(@round.level.speed)))
+}
+
+pub fn Replay.scene(self) -> Scene {
+  var scene = Scene.of_ice(@round.film, @time_ms())
+  scene.are_napkins_sheer = @time_ms() > 0 and @time_ms() < @duration_ms()
+  for piece in 0..piece_count {
+    verdict = @round.verdict(piece)
+    if verdict is :found | :lost { scene.sprites[piece].look.gem = 1.0 }
+    if verdict != :ice { scene.tracks.push(@track_of(piece)) }
+  }
+
+  for index, encounter in @encounters { scene.pins.push(@pin_for(encounter, index + 1)) }
+
+  scene
+}
+
+fn Replay.track_of(self, piece: Int) -> Track {
+  trail_ms = 1000 * trail_cm / cm_per_second(@round.level.speed)
+  Track {
+    verdict: @round.verdict(piece),
+    letter: letter_of(@round.film, piece),
+    position: pose_at(@round.film, @time_ms(), piece).position,
+    trail: List.filled_by(trail_points, back => {
+      pose_at(@round.film, @time_ms() - trail_ms * back / trail_points, piece).position
+    }),
+  }
+}
+
+fn Replay.pin_for(self, encounter: Encounter, number: Int) -> Pin {
+  (film, now) = (@round.film, @time_ms())
+  diamond = pose_at(film, encounter.time_ms(), encounter.diamond).position
+  cube = pose_at(film, encounter.time_ms(), encounter.cube).position
+  pair =
+    (pose_at(film, now, encounter.diamond).position, pose_at(film, now, encounter.cube).position)
+  Pin {
+    number,
+    position: (diamond + cube) / 2.0,
+    pair: if encounter.is_happening(now) { pair } else { none },
+  }
+}

@@ -1,0 +1,61 @@
+import ./helpers { answered, stopped_round }
+import ./round { Verdict }
+
+fn replay_of(speed: Int, mistakes: Int) -> Replay {
+  Replay.of(answered(stopped_round(4, speed: speed), mistakes)) else panic("it was answered")
+}
+
+test "a clean round replays from the start at its own speed, and stops at the end" {
+  var replay = replay_of(5, 0)
+  expect replay.time_ms() == replay.duration_ms() and not replay.is_playing
+  replay.play_or_pause()
+  replay.advance(1500)
+  replay.play_or_pause()
+  replay.advance(1500)
+  expect replay.time_ms() == 1500
+  replay.play_or_pause()
+  replay.advance(60_000)
+  expect replay.time_ms() == replay.duration_ms() and not replay.is_playing
+}
+
+test "the replay slows down at an encounter" {
+  (speed, expected_ms) = each((2, 50), (6, 25), (10, 15))
+  var replay = replay_of(speed, 3)
+  moment = replay.encounters[0].time_ms()
+  replay.pause_at(moment)
+  replay.play_or_pause()
+  replay.advance(100)
+  expect replay.time_ms() == moment + expected_ms
+}
+
+test "the replay shows the real diamonds, moving just as they did in the round" {
+  var replay = replay_of(5, 1)
+  time = each(0, 4003, 20_000)
+  replay.pause_at(time)
+  scene = replay.scene()
+  for piece, sprite in scene.sprites {
+    expect (sprite.look.gem == 1.0) == replay.round.diamonds.has(piece)
+    expect sprite.pose == Scene.of_ice(replay.round.film, time).sprites[piece].pose
+  }
+
+  expect scene.tracks.size == 5
+  for verdict in [Verdict.found, Verdict.lost, Verdict.wrong] {
+    expect scene.tracks.filter(track => track.verdict == verdict).map(track => track.position)
+      == replay.round.pieces_with(verdict).map(piece => scene.sprites[piece].pose.position)
+  }
+}
+
+test "an encounter's pin is between its two pieces, and joins them only while they're close" {
+  var replay = replay_of(5, 3)
+  expect replay.scene().pins.all(pin => pin.pair is none)
+  for index, encounter in copy replay.encounters {
+    replay.pause_at(encounter.time_ms())
+    scene = replay.scene()
+    (diamond, cube) = (scene.sprites[encounter.diamond].pose, scene.sprites[encounter.cube].pose)
+    expect scene.pins[index] == Pin {
+      number: index + 1,
+      position: (diamond.position + cube.position) / 2.0,
+      pair: (diamond.position, cube.position),
+    }
+  }
+}
