@@ -4,10 +4,14 @@
 
 :root {
   --font-heading: "Didot", "Bodoni 72", "Playfair Display", Georgia, "Liberation Serif", serif;
+  --font-size: 0.9375rem;
   --radius: 0.6rem;
   --table: #07161b;
   --gold: #e9c87c;
   --soft: #a9c2ca;
+  --found: #6fe3a5;
+  --lost: #ff7d9c;
+  --wrong: #ffb454;
   --hairline: #e9c87c2e;
   background: var(--table);
 }
@@ -23,6 +27,12 @@ body { margin: 0; background: var(--table); }
 }
 
 .game > #stage { grid-area: stage; }
+.masthead, .sidebar { border-left: 1px solid var(--hairline); background: #06141a; }
+
+h1, h2 { font-family: var(--font-heading); }
+
+/* The look's gray buttons are too warm for this table. */
+.game, .game dialog { --secondary: #18323b; --accent: #21434e; --popover: #0c2129; }
 
 .masthead { grid-area: masthead; display: flex; align-items: start; gap: 0.25rem; padding: 1.25rem 1.5rem 0.9rem; }
 .masthead h1 { margin: 0 auto 0 0; color: var(--gold); font-size: 1.9rem; font-weight: 400; line-height: 1; letter-spacing: 0.14em; text-transform: uppercase; }
@@ -40,6 +50,7 @@ body { margin: 0; background: var(--table); }
   }
 
   .sidebar { box-sizing: border-box; justify-self: center; width: min(100%, 34rem); padding-inline: 1rem; }
+  .masthead, .sidebar { border: 0; background: none; }
   .masthead { align-items: center; padding: 0.7rem 1rem; }
   .masthead h1 { font-size: 1.25rem; }
   .masthead h1 span { margin-top: 0.1rem; font-size: 0.9rem; }

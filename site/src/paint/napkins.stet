@@ -12,17 +12,12 @@ const linen: [Str; 13] = [
 
 const thread = "#9c2f45"
 
-pub fn paint_napkin(pen: Pen, napkin: Napkin) {
+// A sheer napkin lets the replay show what happened beneath it.
+pub fn paint_napkin(pen: Pen, napkin: Napkin, is_sheer: Bool) {
   middle = napkin.middle.in_mm()
   pen.save()
-  pen.translate(middle.x + 2.0, middle.y + 3.0)
-  trace_cloth(pen, napkin.angle, -1.0)
-  fill(pen, "#0000004d")
-  pen.translate(-2, -3)
-
-  // The lower layer of the fold shows at the corners.
-  trace_cloth(pen, napkin.angle + 0.05, 1.5)
-  fill(pen, "#cfc1a3")
+  pen.translate(middle.x, middle.y)
+  if is_sheer { pen.global_alpha = 0.28 } else { paint_underside(pen, napkin.angle) }
 
   pen.rotate(napkin.angle)
   trace_cloth(pen, 0.0, 0.0)
@@ -31,6 +26,16 @@ pub fn paint_napkin(pen: Pen, napkin: Napkin) {
   pen.fill()
   paint_stitching(pen)
   pen.restore()
+}
+
+// The shadow, and the lower layer of the fold, which shows at the corners.
+fn paint_underside(pen: Pen, angle: F64) {
+  pen.translate(2, 3)
+  trace_cloth(pen, angle, -1.0)
+  fill(pen, "#0000004d")
+  pen.translate(-2, -3)
+  trace_cloth(pen, angle + 0.05, 1.5)
+  fill(pen, "#cfc1a3")
 }
 
 // Traces the napkin's rippling edge, or a line this far inside it.

@@ -36,11 +36,7 @@ pub fn paint_scene(pen: Pen, scene: Scene, backdrop: HTMLCanvasElement) {
   for pin in scene.pins { paint_place(pen, pin) }
 
   paint_pieces(pen, scene.sprites)
-
-  pen.global_alpha = if scene.are_napkins_sheer { 0.3 } else { 1.0 }
-  for napkin in scene.napkins { paint_napkin(pen, napkin) }
-
-  pen.global_alpha = 1.0
+  for napkin in scene.napkins { paint_napkin(pen, napkin, scene.are_napkins_sheer) }
   for track in scene.tracks { paint_verdict(pen, track) }
   for pin in scene.pins { paint_number(pen, pin) }
 }

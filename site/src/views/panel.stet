@@ -4,6 +4,7 @@ import ../game
 import ../rules/level { Level, most_diamonds, top_speed }
 import ../rules/round { Round }
 import ./controls { StepButton, Stepper }
+import ./review { Review }
 import ./words { diamonds_text, level_text, speed_text }
 
 pub view Panel() {
@@ -20,7 +21,10 @@ pub view Panel() {
         "Stop this round"
       </StepButton>
       some(:picking) => if game.round is some(round) { <Picks round={round}/> }
-      some(:answered) => <NextRound label="Next round"/>
+      some(:answered) => {
+        if game.replay is some(replay) { <Review replay={replay}/> }
+        <NextRound label="Next round"/>
+      }
     }
   </section>
 }

@@ -1,0 +1,103 @@
+// The verdicts on an answered round, and the controls for its replay.
+import icons { Icon }
+import ../game
+import ../rules/encounters { Encounter }
+import ../rules/film { Film }
+import ../rules/letters { letter_of }
+import ../rules/replay { Replay }
+import ../rules/round { Round, Verdict }
+
+pub view Review(replay: Replay) {
+  <Verdicts round={replay.round}/>
+  <Transport replay={replay}/>
+  if not replay.encounters.is_empty() {
+    <Encounters replay={replay}/>
+  } else if replay.round.found_count() < replay.round.level.diamonds {
+    <p class="no-encounters">
+      "No lost diamond came within 2 cm of a cube that you picked. Watch the replay to see where it went."
+    </p>
+  }
+}
+
+// This is also the key to the rings on the tray.
+view Verdicts(round: Round) {
+  <ul class="verdicts">
+    for (verdict, label) in [
+      (Verdict.found, "Found"),
+      (Verdict.lost, "Lost"),
+      (Verdict.wrong, "Only ice"),
+    ]
+        key label {
+      letters = round.pieces_with(verdict).map(piece => letter_of(round.film, piece)).sorted()
+      if letters.is_empty() { continue }
+      <li class={verdict.name}>"{label}: {letters.join(", ")}"</li>
+    }
+  </ul>
+}
+
+view Transport(replay: Replay) {
+  <div class="transport">
+    <button on.click={game.play_or_pause()}>
+      if replay.is_playing {
+        <Icon name={icons.pause}/>
+        "Pause"
+      } else {
+        <Icon name={icons.play}/>
+        "Replay"
+      }
+    </button>
+    <div class="timeline">
+      <div class="ticks">
+        for index, encounter in replay.encounters key index {
+          <span style.left="{100.0 * F64(encounter.time_ms()) / F64(replay.duration_ms())}%"></span>
+        }
+      </div>
+      <input
+        type="range"
+        aria-label="Time in the replay"
+        aria-valuetext={seconds_text(replay.time_ms())}
+        min="0"
+        max={replay.duration_ms()}
+        value={replay.time_ms()}
+        on.input={game.pause_at(value)}
+        on.keydown.left.prevent={game.pause_at(replay.time_ms() - 100)}
+        on.keydown.right.prevent={game.pause_at(replay.time_ms() + 100)}
+      />
+    </div>
+    <span class="time">{seconds_text(replay.time_ms())}</span>
+  </div>
+}
+
+view Encounters(replay: Replay) {
+  <div>
+    <h3>{replay.encounters.size.with_noun("close encounter", "close encounters")}</h3>
+    <ol class="encounters">
+      for index, encounter in replay.encounters key index {
+        <li>
+          <button
+            class="plain"
+            aria-current={encounter.is_happening(replay.time_ms())}
+            on.click={game.pause_at(encounter.time_ms())}
+          >
+            <b>"{index + 1}"</b>
+            <Story encounter={encounter} film={replay.round.film}/>
+            <span class="time">{seconds_text(encounter.time_ms())}</span>
+          </button>
+        </li>
+      }
+    </ol>
+  </div>
+}
+
+view Story(encounter: Encounter, film: Frozen<Film>) {
+  live gap = encounter.gap_mm(film)
+
+  <span class="story">
+    <span class="lost">{letter_of(film, encounter.diamond)}</span>
+    if @gap == 0 { " bumped " } else { " passed {@gap} mm from " }
+    <span class="wrong">{letter_of(film, encounter.cube)}</span>
+    if encounter.was_hidden(film) { " beneath a napkin" }
+  </span>
+}
+
+fn seconds_text(ms: Int) -> Text { "{(F64(ms) / 1000.0).to_fixed(1)} s" }

@@ -1,0 +1,57 @@
+// In the known round of three diamonds at 12 cm/s, the diamonds end up as D, N and P.
+import test_tabs { BrowserTab, css, wait }
+import ../dealer { Dealer }
+import ../player { KnownDealer, headline, open_game, play }
+
+with test_tabs, Dealer = KnownDealer {}
+
+fn time_shown(tab: BrowserTab) -> Text { tab.texts(css(".transport .time"))[0] }
+
+test "a flawed answer lists its verdicts and encounters, and each leads to its moment" {
+  tab = open_game()
+  play(tab, 3, 3, 2)
+  expect tab.texts(css(".verdicts li")) == ["Found: P", "Lost: D, N", "Only ice: B, M"]
+  expect tab.is_visible("6 close encounters") and tab.count(css(".ticks span")) == 6
+  expect tab.texts(css(".story")) == [
+    "N passed 15 mm from M", "N bumped B", "N bumped B", "D bumped M beneath a napkin",
+    "N passed 13 mm from B", "N passed 11 mm from B",
+  ]
+  expect tab.texts(css(".encounters .time"))
+    == ["1.3 s", "1.5 s", "2.1 s", "2.3 s", "3.4 s", "4.5 s"]
+
+  // The last is 4,520 ms into a film of 9,352.
+  expect (tab.attribute(css(".ticks span:last-child"), "style") else "").contains("left: 48.33")
+  tab.click(css(".encounters li:last-child button"))
+  expect time_shown(tab) == "4.5 s" and tab.texts(css("[aria-current=true] b")) == ["6"]
+}
+
+test "the page says so when a lost diamond never met the wrong cube" {
+  tab = open_game()
+  play(tab, 3, 3, 1)
+  expect tab.count(css(".no-encounters")) == 1 and tab.count(css(".story")) == 0
+}
+
+test "the replay plays, pauses and scrubs, and a new round puts an end to it" {
+  tab = open_game()
+  play(tab, 3, 3, 0)
+  expect tab.texts(css(".verdicts li")) == ["Found: D, N, P"]
+  expect tab.count(css(".no-encounters")) == 0 and time_shown(tab) == "9.4 s"
+  tab.click("Replay")
+  wait(2s)
+  tab.click("Pause")
+  paused_at = time_shown(tab)
+  expect "1.5 s" <= paused_at <= "2.0 s"
+  wait(1s)
+  expect time_shown(tab) == paused_at
+
+  tab.type("Time in the replay", "8000")
+  tab.press_in("Time in the replay", "right")
+  expect time_shown(tab) == "8.1 s"
+  tab.click("Replay")
+  wait(2s)
+  expect time_shown(tab) == "9.4 s" and tab.is_visible("Replay")
+
+  tab.click("Replay")
+  tab.click("Next round")
+  expect headline(tab) == "Watch for the glint" and not tab.is_visible("Pause")
+}
