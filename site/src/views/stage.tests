@@ -1,0 +1,88 @@
+// These read the canvas's own pixels, and compare them with the known round's film.
+import test_tabs { BrowserTab, TestColor, css, wait }
+import ../dealer { Dealer }
+import ../player { KnownDealer, button_for, open_game, play, wait_for_the_stop }
+import ../rules/film { Frame }
+import ../rules/helpers { answered, stopped_round }
+import ../rules/round { Verdict }
+import ../rules/spot { Spot }
+
+with test_tabs, Dealer = KnownDealer {}
+
+// The color at a spot, or this many millimeters to the right of it and below it.
+fn color_at(tab: BrowserTab, spot: Spot, right: F64 = 0.0, down: F64 = 0.0) -> TestColor {
+  scale = tab.bounding_box(css("#tray")).width / 560.0
+  point = spot.in_mm()
+  tab.color_at(css("#tray"), (280.0 + point.x + right) * scale, (280.0 + point.y + down) * scale)
+}
+
+// A diamond's middle is nearly white, a cube's is mid blue, and the tray is dark.
+fn thing_at(tab: BrowserTab, spot: Spot) -> Text {
+  red = color_at(tab, spot, right: 1.0, down: 3.0).r
+  if red > 220 { "diamond" } else if red > 90 { "cube" } else { "tray" }
+}
+
+fn things_in(tab: BrowserTab, frame: Frame) -> List<Text> {
+  frame.layout.spots.map(spot => thing_at(tab, spot))
+}
+
+fn truth_of(round: Round) -> List<Text> {
+  List.filled_by(16, piece => if round.diamonds.has(piece) { "diamond" } else { "cube" })
+}
+
+test "the diamonds show at the drop, are ice at the stop, and show again after the answer" {
+  round = stopped_round(3)
+  tab = open_game()
+  tab.click("Drop the diamonds")
+  wait(2600ms)
+  expect things_in(tab, round.film.frames[0]) == truth_of(round)
+
+  wait_for_the_stop(tab)
+  expect things_in(tab, round.film.last_frame()) == List.filled(16, "cube")
+
+  for letter in ["A", "B", "C"] { tab.click("Piece {letter}") }
+
+  tab.click("Check my picks")
+  wait(3s)
+  expect things_in(tab, round.film.last_frame()) == truth_of(round)
+  tab.type("Time in the replay", "0")
+  expect things_in(tab, round.film.frames[0]) == truth_of(round)
+}
+
+test "each button lies over its own piece, at any size of window" {
+  round = stopped_round(3)
+  tab = open_game()
+  tab.click("Drop the diamonds")
+  wait_for_the_stop(tab)
+  for (width, height) in [(1100, 600), (360, 700)] {
+    tab.resize(width, height)
+    canvas = tab.bounding_box(css("#tray"))
+    for piece, spot in round.film.last_frame().layout.spots {
+      button = tab.bounding_box(button_for(round, piece))
+      x = (button.x + button.width / 2.0 - canvas.x) * 560.0 / canvas.width - 280.0
+      y = (button.y + button.height / 2.0 - canvas.y) * 560.0 / canvas.height - 280.0
+      expect x.is_near(spot.in_mm().x, 1.0) and y.is_near(spot.in_mm().y, 1.0)
+      expect button.width >= 40.0 and thing_at(tab, spot) == "cube"
+    }
+
+    expect not tab.overflows_horizontally(css("html"))
+  }
+}
+
+test "a found diamond is ringed in green, a lost one in pink, and a wrong cube in amber" {
+  round = answered(stopped_round(3), 1)
+  tab = open_game()
+  play(tab, 3, 3, 1)
+  wait(3s)
+  ring_colors = [
+    (:found, (111, 227, 165)),
+    (:lost, (255, 125, 156)),
+    (Verdict.wrong, (255, 180, 84)),
+  ]
+  for (verdict, (red, green, blue)) in ring_colors {
+    for piece in round.pieces_with(verdict) {
+      color = color_at(tab, round.film.last_frame().layout.spots[piece], right: 22.9, down: 2.0)
+      expect (color.r - red).abs() + (color.g - green).abs() + (color.b - blue).abs() < 40
+    }
+  }
+}
