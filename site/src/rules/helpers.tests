@@ -1,5 +1,6 @@
 import ./layout { Piece, piece_count }
 import ./level { Level }
+import ./logbook { Logbook, Score }
 import ./round { Round, Seeds }
 
 // A round whose swirl is over.
@@ -20,4 +21,14 @@ pub fn answered(take round: Round, mistakes: Int) -> Round {
 
   expect round.answer()
   round
+}
+
+// Each round is given as its number of diamonds, its speed, and how many were found.
+pub fn logbook_of(rounds: [(Int, Int, Int)]) -> Logbook {
+  Logbook {
+    scores: rounds.map(((diamonds, speed, found)) => Score {
+      level: Level { diamonds, speed },
+      found,
+    }),
+  }
 }

@@ -1,0 +1,66 @@
+// Suggests the next round. It raises or lowers the speed until it has found the edge for one number
+// of diamonds, and then moves on to the next number, so that a dozen rounds or so fill the chart.
+import ./level { DiamondCount, Level, Speed, most_diamonds, top_speed }
+import ./logbook { Logbook, Score }
+
+pub type Reason = first_round | faster | slower | more_diamonds | back_to_one
+pub data Advice { level: Level, reason: Reason }
+
+pub fn advise(logbook: Logbook) -> Advice {
+  // After a miss the next round is easier in some way, unless that was the easiest of all.
+  claim if logbook.scores.last() is some(last) and not last.is_clean() {
+    result.level.speed < last.level.speed
+      or result.level.diamonds < last.level.diamonds
+      or result.level == Level { diamonds: 1, speed: 1 }
+  }
+
+  // After a clean round it's harder in some way, or else it's at the top speed.
+  claim if logbook.scores.last() is some(last) and last.is_clean() {
+    result.level.speed > last.level.speed
+      or result.level.diamonds > last.level.diamonds
+      or result.level.speed == top_speed
+  }
+
+  last = logbook.scores.last()
+    else return Advice { level: Level { diamonds: 3, speed: 3 }, reason: :first_round }
+
+  Level { diamonds, speed } = last.level
+  if not has_just_turned(logbook.scores) {
+    if last.is_clean() and speed < top_speed {
+      return Advice { level: Level { diamonds, speed: speed + 1 }, reason: :faster }
+    }
+
+    if not last.is_clean() and speed > 1 {
+      return Advice { level: Level { diamonds, speed: speed - 1 }, reason: :slower }
+    }
+  }
+
+  move_on(logbook, last)
+}
+
+// Whether the last two rounds had as many diamonds, and just one of them was clean.
+fn has_just_turned(scores: [Score]) -> Bool {
+  [.., before, last] = scores else return false
+  before.level.diamonds == last.level.diamonds and before.is_clean() != last.is_clean()
+}
+
+fn move_on(logbook: Logbook, last: Score) -> Advice {
+  Level { diamonds, speed } = last.level
+  managed = if last.is_clean() { speed } else { speed - 1 }
+  if diamonds < most_diamonds and managed > 0 {
+    wanted = past_limit(logbook, diamonds + 1) else (managed - 1)
+    level = Level { diamonds: diamonds + 1, speed: wanted.clamp(1, managed) }
+    return Advice { level, reason: :more_diamonds }
+  }
+
+  wanted = if diamonds == 1 { 1 } else { past_limit(logbook, 1) else (managed + 4) }
+  Advice {
+    level: Level { diamonds: 1, speed: min(max(wanted, managed + 1), top_speed) },
+    reason: :back_to_one,
+  }
+}
+
+// One step faster than the player's limit, if they have one.
+fn past_limit(logbook: Logbook, diamonds: DiamondCount) -> Int? {
+  logbook.limit(diamonds).map(speed => Int(speed) + 1)
+}

@@ -1,0 +1,46 @@
+// The rounds that have been played, and the limits that they show.
+import json { Json }
+import ./level { DiamondCount, Level, Speed, top_speed }
+
+pub data Score { level: Level, found: Int } where 0 <= found <= level.diamonds
+pub Score is Json
+
+// A round is clean if every diamond was found.
+pub fn Score.is_clean(self) -> Bool { @found == @level.diamonds }
+
+// The oldest round comes first.
+pub data Logbook { scores: List<Score> = [] }
+pub Logbook is Json
+
+pub data Tally { clean: Int, played: Int }
+
+pub fn Logbook.tally(self, level: Level) -> Tally {
+  Tally {
+    clean: @scores.count(score => score.level == level and score.is_clean()),
+    played: @scores.count(score => score.level == level),
+  }
+}
+
+// A level is within the player's reach if at least half of their rounds at it were clean.
+pub fn Tally.is_within_reach(self) -> Bool { @clean > 0 and @clean >= @played - @clean }
+
+// The fastest speed that's within reach for this many diamonds.
+pub fn Logbook.limit(self, diamonds: DiamondCount) -> Speed? {
+  claim if result is some(speed) { @tally(Level { diamonds, speed }).is_within_reach() }
+  claim every speed: Speed {
+    if @tally(Level { diamonds, speed }).is_within_reach() { speed <= (result else 0) }
+  }
+
+  // Nobody is credited with a speed at which they've never found every diamond.
+  claim if result is some(speed) {
+    any score in @scores {
+      score.level == Level { diamonds, speed } and score.found == diamonds
+    }
+  }
+
+  for speed in reverse 1..=top_speed {
+    if @tally(Level { diamonds, speed }).is_within_reach() { return speed }
+  }
+
+  none
+}
