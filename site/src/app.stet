@@ -1,5 +1,8 @@
 // A game of keeping your eyes on several diamonds as they swirl among ice cubes.
+import widgets/dialog
+import widgets/tooltips
 import ./dealer { Dealer, RandomDealer }
+import ./views/limits { Limits }
 import ./views/panel { Panel }
 import ./views/stage { Stage }
 
@@ -13,6 +16,9 @@ view Page() {
     <Stage/>
     <div class="sidebar">
       <Panel/>
+      <Limits/>
     </div>
+    <dialog.ConfirmDialog/>
+    <tooltips.Tooltips/>
   </main>
 }

@@ -1,16 +1,15 @@
-// The round that's on the tray, and the level of the next one.
+// The round that's on the tray, and its replay.
 import ./dealer { Dealer }
 import ./frames { FrameTimer }
+import ./progress
 import ./rules/film { Film }
 import ./rules/layout { Piece }
-import ./rules/level { Level }
 import ./rules/replay { Replay }
 import ./rules/round { Round }
 import ./rules/scene { Scene }
 
 pub var round: Round? = none
 pub var replay: Replay? = none
-pub var next_level = Level { diamonds: 3, speed: 3 }
 
 // Why the last thing that happened didn't go as the player might expect.
 pub type Notice = looked_away | no_picks_left
@@ -21,14 +20,13 @@ var showcase_ms = 0
 
 pub live phase = @round?.phase()
 pub live is_moving = @round?.is_moving() else false
+pub live is_under_way = @round is not none and @replay is none
 
 pub live scene = match (@replay, @round) {
   (some(replay), _) => replay.scene()
   (none, some(round)) => Scene.of_round(round)
   (none, none) => Scene.of_showcase(@showcase, @showcase_ms)
 }
-
-pub fn choose_level(level: Level) { @next_level = level }
 
 fn put_on_tray(take next: Round?) {
   @round = next
@@ -37,7 +35,7 @@ fn put_on_tray(take next: Round?) {
 }
 
 pub fn start() {
-  put_on_tray(Round(@next_level, Dealer.seeds()))
+  put_on_tray(Round(progress.next_level, Dealer.seeds()))
   Window.scroll_into_view("stage")
 }
 
@@ -51,7 +49,11 @@ pub fn toggle(piece: Piece) {
 }
 
 pub fn answer() {
-  if edit @round is some(round) and round.answer() { @replay = Replay.of(round) }
+  var answered = @round else return
+  if not answered.answer() { return }
+  @round = answered
+  @replay = Replay.of(answered)
+  progress.record(answered)
 }
 
 pub fn play_or_pause() {

@@ -1,6 +1,6 @@
 // The rounds that have been played, and the limits that they show.
 import json { Json }
-import ./level { DiamondCount, Level, Speed, top_speed }
+import ./level { DiamondCount, Level, Speed, most_diamonds, top_speed }
 
 pub data Score { level: Level, found: Int } where 0 <= found <= level.diamonds
 pub Score is Json
@@ -43,4 +43,18 @@ pub fn Logbook.limit(self, diamonds: DiamondCount) -> Speed? {
   }
 
   none
+}
+
+// The limit for each number of diamonds that has one, from the fewest to the most.
+pub fn Logbook.limits(self) -> List<Level> {
+  claim every level: Level {
+    result.has(level) == (@limit(level.diamonds) == some(level.speed))
+  }
+
+  var limits = List<Level>()
+  for diamonds in 1..=most_diamonds {
+    if @limit(diamonds) is some(speed) { limits.push(Level { diamonds, speed }) }
+  }
+
+  limits
 }

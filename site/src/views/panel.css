@@ -3,7 +3,6 @@ h2 { margin: 0 0 0.2rem; font-size: 1.55rem; font-weight: 400; }
 p { margin: 0; color: var(--soft); }
 
 .panel > :global(button) { min-height: 2.75rem; font-size: 1rem; }
-.levels { display: flex; flex-wrap: wrap; gap: 0.5rem; }
 
 .slots { display: flex; gap: 0.5rem; }
 .slots span { display: grid; place-items: center; width: 2.4rem; height: 2.4rem; border: 1px dashed #ffffff40; border-radius: 50%; color: #ffffff40; transition: 150ms; }

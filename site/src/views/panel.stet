@@ -1,11 +1,11 @@
 // What's happening in the round, and what to do next.
 import icons { Icon }
 import ../game
-import ../rules/level { Level, most_diamonds, top_speed }
 import ../rules/round { Round }
-import ./controls { StepButton, Stepper }
+import ./controls { StepButton }
+import ./next_round { NextRound }
 import ./review { Review }
-import ./words { diamonds_text, level_text, speed_text }
+import ./words { diamonds_text, level_text }
 
 pub view Panel() {
   live words = if game.round is some(round) { words_for(round) } else { welcome() }
@@ -100,30 +100,4 @@ view Picks(round: Round) {
   >
     "Check my picks"
   </StepButton>
-}
-
-view NextRound(label: Str) {
-  live level = game.next_level
-
-  <div class="levels">
-    <Stepper
-      label="Diamonds"
-      shown={diamonds_text(@level.diamonds)}
-      less="Fewer diamonds"
-      more="More diamonds"
-      number={@level.diamonds}
-      most={most_diamonds}
-      on.set={game.choose_level(Level { ..@level, diamonds: value })}
-    />
-    <Stepper
-      label="Speed"
-      shown={speed_text(@level.speed)}
-      less="Slower"
-      more="Faster"
-      number={@level.speed}
-      most={top_speed}
-      on.set={game.choose_level(Level { ..@level, speed: value })}
-    />
-  </div>
-  <StepButton class="primary" on.press={game.start()}>{label}</StepButton>
 }

@@ -1,0 +1,28 @@
+// The player's saved rounds, and the level that's next.
+import storage
+import ./rules/coach { advise }
+import ./rules/level { Level }
+import ./rules/logbook { Logbook, Score }
+import ./rules/round { Round }
+
+live saved = storage.slot("logbook", Logbook {})
+
+// The player's own choice overrides the advice for one round.
+var chosen_level: Level? = none
+
+pub live logbook = @saved.value
+pub live advice = advise(@logbook)
+pub live next_level = @chosen_level else @advice.level
+
+pub fn choose_level(level: Level) { @chosen_level = level }
+
+pub fn record(round: Round) {
+  score = Score { level: round.level, found: round.found_count() }
+  @saved.change(logbook => logbook.scores.push(score))
+  @chosen_level = none
+}
+
+pub fn clear() {
+  @saved.set(Logbook {})
+  @chosen_level = none
+}

@@ -1,0 +1,48 @@
+// The level that's on offer, with the buttons that change it and start it.
+import ../game
+import ../progress
+import ../rules/coach { Reason }
+import ../rules/level { Level, most_diamonds, top_speed }
+import ./controls { StepButton, Stepper }
+import ./words { diamonds_text, speed_text }
+
+table explain(reason: Reason) -> Str {
+  :first_round   => "Start here, and the rounds will adapt to you."
+  :faster        => "Next, a little faster."
+  :slower        => "Next, a little slower."
+  :more_diamonds => "That's about your edge. Next, one more diamond."
+  :back_to_one   => "Next, a single diamond. How fast can you go?"
+}
+
+pub view NextRound(label: Str) {
+  live level = progress.next_level
+
+  <p class="reason">
+    if @level == progress.advice.level {
+      {explain(progress.advice.reason)}
+    } else {
+      "Next, a level of your own."
+    }
+  </p>
+  <div class="levels">
+    <Stepper
+      label="Diamonds"
+      shown={diamonds_text(@level.diamonds)}
+      less="Fewer diamonds"
+      more="More diamonds"
+      number={@level.diamonds}
+      most={most_diamonds}
+      on.set={progress.choose_level(Level { ..@level, diamonds: value })}
+    />
+    <Stepper
+      label="Speed"
+      shown={speed_text(@level.speed)}
+      less="Slower"
+      more="Faster"
+      number={@level.speed}
+      most={top_speed}
+      on.set={progress.choose_level(Level { ..@level, speed: value })}
+    />
+  </div>
+  <StepButton class="primary" on.press={game.start()}>{label}</StepButton>
+}
