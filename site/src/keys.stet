@@ -1,0 +1,46 @@
+// Playing by keyboard.
+import widgets/shortcuts { Command }
+import ./game
+import ./rules/layout { Piece }
+import ./rules/letters { lettered }
+
+pub type Action = go_on | stop | replay | pick(Piece)
+
+// These are the ones that the help lists.
+pub const fixed_commands: List<Command<Action>> = [
+  Command { id: Action.go_on, label: "Start a round, or check your picks", keys: "enter" },
+  Command { id: Action.stop, label: "Stop the swirl", keys: "escape" },
+  Command { id: Action.replay, label: "Play or pause the replay", keys: "r" },
+]
+
+var listener = shortcuts.Listener()
+
+fn letter_commands() -> List<Command<Action>> {
+  round = game.round else return []
+  lettered(round.film).map(named => Command {
+    id: Action.pick(named.piece),
+    label: "Pick {named.letter}",
+    keys: named.letter.lower_ascii(),
+  })
+}
+
+pub fn press(event: KeyEvent) {
+  // If Enter were allowed to repeat, it would check the picks and then skip the result.
+  if event.repeat {
+    if event.key == "Enter" { event.prevent_default() }
+    return
+  }
+
+  // A control that has the focus keeps Enter for itself.
+  if event.key == "Enter" and not event.target_is_self { return }
+  if @listener.press(event, fixed_commands + letter_commands()) is some(wanted) { run(wanted) }
+}
+
+fn run(wanted: Action) {
+  match wanted {
+    :go_on => if game.is_under_way { game.answer() } else { game.start() }
+    :stop => if game.is_moving { game.give_up() }
+    :replay => game.play_or_pause()
+    :pick(piece) => game.toggle(piece)
+  }
+}

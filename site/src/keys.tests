@@ -1,0 +1,48 @@
+import test_tabs { css, role, wait }
+import ./dealer { Dealer }
+import ./player { KnownDealer, headline, open_game, wait_for_the_stop }
+
+with test_tabs, Dealer = KnownDealer {}
+
+test "a whole round can be played by keyboard" {
+  tab = open_game()
+  tab.press("enter")
+  wait(4s)
+
+  // These come too early, and do nothing.
+  for key in ["a", "r", "enter"] { tab.press(key) }
+
+  expect headline(tab) == "Keep your eyes on them"
+  wait_for_the_stop(tab)
+  for key in ["d", "b", "enter", "escape", "n", "b", "p"] { tab.press(key) }
+
+  expect tab.texts(css(".piece[aria-pressed=true]")) == ["D", "N", "P"]
+  tab.key_down("enter")
+  tab.key_repeat("enter")
+  tab.key_up("enter")
+  expect headline(tab) == "You found all 3"
+
+  tab.press("r")
+  expect tab.is_visible("Pause")
+  tab.press("enter")
+  expect headline(tab) == "Watch for the glint"
+  tab.press("escape")
+  expect headline(tab) == "Don't blink"
+}
+
+test "Enter presses the control that has the focus, and doesn't start a round" {
+  tab = open_game()
+  tab.press_in("Faster", "enter")
+  expect headline(tab) == "Don't blink" and tab.is_visible("16 cm/s")
+}
+
+test "no round starts behind the help, and the help can't cover a swirl" {
+  tab = open_game()
+  tab.click("How to play")
+  tab.press("enter")
+  expect tab.is_visible(role(:dialog, "How to play"))
+  tab.press("escape")
+  expect not tab.is_visible(role(:dialog, "How to play")) and headline(tab) == "Don't blink"
+  tab.click("Drop the diamonds")
+  expect tab.is_disabled("How to play")
+}

@@ -1,0 +1,56 @@
+import icons { Icon }
+import widgets/dialog
+import widgets/shortcuts
+import ../game
+import ../keys
+
+// The button is off while the tray moves, since the dialog would cover it.
+pub view Help() {
+  var is_open = false
+
+  <button
+    class="ghost icon"
+    aria-label="How to play"
+    data-tip="How to play"
+    disabled={game.is_moving}
+    on.click={@is_open = true}
+  >
+    <Icon name={icons.circle_question_mark}/>
+  </button>
+  if @is_open {
+    <dialog.Dialog aria-label="How to play" on.close={@is_open = false}>
+      <div class="help">
+        <h2 tabindex="-1" autofocus>"How to play"</h2>
+        <Steps/>
+        <h3>"The thief plays fair"</h3>
+        <p>
+          "Diamonds and ice look and move alike. No diamond is added or taken away, and no two pieces "
+          "trade places, even beneath a napkin. You aren't asked until every piece is uncovered and apart."
+        </p>
+        <h3>"A tip"</h3>
+        <p>
+          "Don't chase them one at a time. Rest your eyes between them, and follow the shape that they make."
+        </p>
+        <h3>"Keys"</h3>
+        <shortcuts.Sheet commands={keys.fixed_commands}/>
+        <p>"To pick a piece or put it back, type its letter."</p>
+        <button class="primary" on.click={@is_open = false}>"Got it"</button>
+      </div>
+    </dialog.Dialog>
+  }
+}
+
+view Steps() {
+  <ol>
+    <li><b>"Watch. "</b> "The diamonds land among the ice, glint once and frost over."</li>
+    <li>
+      <b>"Follow. "</b>
+      "The tray swirls for eight seconds. Speeds are measured on the tray, which is 40 cm wide."
+    </li>
+    <li><b>"Pick. "</b> "Choose one piece for each diamond."</li>
+    <li>
+      <b>"Review. "</b>
+      "The replay marks each time that a diamond you lost came within 2 cm of a cube you picked."
+    </li>
+  </ol>
+}
