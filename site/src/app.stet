@@ -1,19 +1,24 @@
 // A game of keeping your eyes on several diamonds as they swirl among ice cubes.
+import icons { Icon }
 import widgets/dialog
 import widgets/tooltips
 import ./dealer { Dealer, RandomDealer }
 import ./keys
+import ./sound
+import ./speaker { Speaker, WebAudioSpeaker }
 import ./views/help { Help }
 import ./views/limits { Limits }
 import ./views/panel { Panel }
 import ./views/stage { Stage }
 
 with Dealer = RandomDealer {}
+with Speaker = WebAudioSpeaker {}
 
 view Page() {
   <main class="game dark" on.keydown={keys.press(event)}>
     <header class="masthead">
       <h1>"Diamonds " <span>"in the Ice Bucket"</span></h1>
+      <SoundButton/>
       <Help/>
     </header>
     <Stage/>
@@ -24,4 +29,16 @@ view Page() {
     <dialog.ConfirmDialog/>
     <tooltips.Tooltips/>
   </main>
+}
+
+view SoundButton() {
+  <button
+    class="ghost icon"
+    aria-label="Sound"
+    aria-pressed={sound.is_on}
+    data-tip="Sound"
+    on.click={sound.toggle()}
+  >
+    <Icon name={if sound.is_on { icons.volume_2 } else { icons.volume_x }}/>
+  </button>
 }

@@ -2,11 +2,13 @@
 import ./dealer { Dealer }
 import ./frames { FrameTimer }
 import ./progress
+import ./rules/cues { cues_between }
 import ./rules/film { Film }
 import ./rules/layout { Piece }
 import ./rules/replay { Replay }
 import ./rules/round { Round }
 import ./rules/scene { Scene }
+import ./sound
 
 pub var round: Round? = none
 pub var replay: Replay? = none
@@ -43,8 +45,13 @@ pub fn give_up() { put_on_tray(none) }
 
 pub fn toggle(piece: Piece) {
   if @phase != some(:picking) { return }
-  if edit @round is some(round) {
-    @notice = if round.toggle(piece) { none } else { :no_picks_left }
+  var picking = @round else return
+  if picking.toggle(piece) {
+    @round = picking
+    @notice = none
+    sound.play(:pick)
+  } else {
+    @notice = :no_picks_left
   }
 }
 
@@ -54,6 +61,7 @@ pub fn answer() {
   @round = answered
   @replay = Replay.of(answered)
   progress.record(answered)
+  sound.play(if answered.found_count() == answered.level.diamonds { :clean } else { :flawed })
 }
 
 pub fn play_or_pause() {
@@ -70,10 +78,19 @@ task play {
   var timer = FrameTimer()
   loop {
     now = await Window.next_frame()
-    elapsed = timer.lap(now)
-    if edit @round is some(round) { round.advance(elapsed) }
-    if edit @replay is some(replay) { replay.advance(elapsed) }
+    advance(timer.lap(now))
   }
+}
+
+fn advance(elapsed_ms: u16) {
+  if edit @replay is some(replay) { return replay.advance(elapsed_ms) }
+
+  var moving = @round else return
+  before = moving.clock_ms
+  moving.advance(elapsed_ms)
+  for cue in cues_between(moving.level, moving.film, before, moving.clock_ms) { sound.play(cue) }
+
+  @round = moving
 }
 
 // Nobody can follow diamonds in a tab that's hidden, so the round is called off.

@@ -3,6 +3,7 @@
 import ./easing { blend, ramp }
 import ./film { Film, frame_ms }
 import ./layout { Piece, piece_count }
+import ./level { Level }
 import ./napkin { Napkin }
 import ./round { Round, Verdict, drop_ms }
 import ./spot { Vector }
@@ -65,19 +66,21 @@ pub fn Scene.of_round(round: Round) -> Scene {
   scene
 }
 
+pub fn landing_ms(order: Int) -> Int { 750 + 200 * order }
+pub fn glint_ms(level: Level) -> Int { landing_ms(level.diamonds - 1) + 100 }
+
 // The diamonds land one after another, glint together, and have frosted over before anything moves.
 fn dropping(round: Round, order: Int) -> Look {
-  time = round.clock_ms
-  released = 300 + 200 * order
-  all_landed = 550 + 200 * round.level.diamonds
-  end = drop_ms(round.level)
+  (time, end) = (round.clock_ms, drop_ms(round.level))
   Look {
     gem: 1.0 - ramp(time, end - 750, end - 250),
-    height: 1.0 - ramp(time, released, released + 450),
-    glint: ramp(time, all_landed, all_landed + 250)
-      - ramp(time, all_landed + 350, all_landed + 1100),
+    height: 1.0 - ramp(time, landing_ms(order) - 450, landing_ms(order)),
+    glint: flash(time - glint_ms(round.level)),
   }
 }
+
+// The strength of a glint that began this long ago.
+pub fn flash(age_ms: Int) -> F64 { ramp(age_ms, 0, 250) - ramp(age_ms, 300, 1000) }
 
 // The tray that idles before the first round. It plays forward and back with three diamonds in
 // plain sight, and they take turns to twinkle.
@@ -86,10 +89,7 @@ pub fn Scene.of_showcase(film: Film, clock_ms: Int) -> Scene {
   var scene = Scene.of_ice(film, length - (clock_ms % (2 * length) - length).abs())
   for piece in 0..3 {
     turn = (clock_ms + 1100 * piece + 300) % 3300
-    scene.sprites[piece].look = Look {
-      gem: 1.0,
-      glint: 0.7 * (ramp(turn, 0, 300) - ramp(turn, 300, 1000)),
-    }
+    scene.sprites[piece].look = Look { gem: 1.0, glint: 0.7 * flash(turn) }
   }
 
   scene

@@ -61,8 +61,10 @@ view Frontier(limits: List<Level>) {
 }
 
 view Cell(level: Level, tally: Tally) {
+  // A cell is a shortcut for the pointer. The keyboard has the buttons beside the level.
   <g
     class="cell"
+    role="presentation"
     class.next={level == progress.next_level}
     transform="translate({x_of(level.diamonds)} {y_of(level.speed)})"
     data-tip={tip_for(level, tally)}

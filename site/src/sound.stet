@@ -1,0 +1,16 @@
+// Whether the game is heard.
+import storage
+import ./rules/cues { Cue }
+import ./speaker { Speaker }
+
+live saved = storage.slot("sound", true)
+pub live is_on = @saved.value
+
+pub fn play(cue: Cue) {
+  if @is_on { Speaker.play(cue) }
+}
+
+pub fn toggle() {
+  @saved.set(not @is_on)
+  play(:pick)
+}

@@ -1,0 +1,29 @@
+import test_tabs
+import ./dealer { Dealer }
+import ./player
+
+data SilentSpeaker {}
+
+SilentSpeaker is Speaker {
+  fn play(self, _cue: Cue) {}
+}
+
+with test_tabs, Dealer = player.KnownDealer {}, Speaker = SilentSpeaker {}
+
+test "a round is heard from the drop to the result" {
+  (mistakes, ending) = each((0, Cue.clean), (1, Cue.flawed))
+  player.play(player.open_game(), 3, 3, mistakes)
+  heard = Speaker.play.calls.map(call => call.args.cue)
+  expect heard.any(cue => cue is :bump(_))
+  expect heard.filter(cue => cue is not :bump(_))
+    == [:landing, :landing, :landing, :glint, :pick, :pick, :pick, ending]
+}
+
+test "with the sound off nothing is heard, even after a reload" {
+  tab = player.open_game()
+  tab.click("Sound")
+  tab.reload()
+  expect tab.attribute("Sound", "aria-pressed") == some("false")
+  player.play(tab, 3, 3, 0)
+  expect Speaker.play.calls.is_empty()
+}
