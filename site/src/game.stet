@@ -73,7 +73,7 @@ pub fn pause_at(time: Int) {
 }
 
 task play {
-  run while @is_moving or (@replay?.is_playing else false)
+  run while @is_moving or (@replay?.is_animating() else false)
 
   var timer = FrameTimer()
   loop {

@@ -1,13 +1,17 @@
 // An answered round's film, to be played again with the truth showing.
+import ./easing { ramp }
 import ./encounters { Encounter, encounters_in }
 import ./letters { letter_of }
 import ./layout { piece_count }
 import ./level { cm_per_second }
 import ./round { Round }
-import ./scene { Pin, Scene, Track, pose_at }
+import ./scene { Pin, Scene, Track, flash, pose_at }
 
 // Playback slows down for this long on either side of an encounter's nearest moment.
 const slow_ms = 250
+
+// How long the frost takes to melt from the diamonds, and the found ones to glint.
+const reveal_ms = 1300
 
 const trail_cm = 13
 const trail_points = 28
@@ -18,6 +22,7 @@ pub type Replay {
   pub readonly is_playing: Bool = false,
   // In slow motion, less than a millisecond may pass in one frame.
   playhead: F64,
+  age_ms: Int = 0,
 }
   // There's no way to see the truth before answering.
   claim @round.phase() == :answered
@@ -33,6 +38,8 @@ pub fn Replay.of(round: Round) -> Replay? {
 pub fn Replay.duration_ms(self) -> Int { @round.film.duration_ms() }
 pub fn Replay.time_ms(self) -> Int { @playhead.to_int_clamped(0, @duration_ms()) }
 
+pub fn Replay.is_animating(self) -> Bool { @is_playing or @age_ms < reveal_ms }
+
 pub fn Replay.play_or_pause(edit self) {
   if @time_ms() == @duration_ms() { @playhead = 0.0 }
   @is_playing = not @is_playing
@@ -44,6 +51,7 @@ pub fn Replay.pause_at(edit self, time: Int) {
 }
 
 pub fn Replay.advance(edit self, elapsed_ms: u16) {
+  @age_ms = min(@age_ms + elapsed_ms, reveal_ms)
   if not @is_playing { return }
   @playhead += F64(elapsed_ms) * @rate()
   if @time_ms() == @duration_ms() { @pause_at(@duration_ms()) }
@@ -60,7 +68,8 @@ pub fn Replay.scene(self) -> Scene {
   scene.are_napkins_sheer = @time_ms() > 0 and @time_ms() < @duration_ms()
   for piece in 0..piece_count {
     verdict = @round.verdict(piece)
-    if verdict is :found | :lost { scene.sprites[piece].look.gem = 1.0 }
+    if verdict is :found | :lost { scene.sprites[piece].look.gem = ramp(@age_ms, 0, 400) }
+    if verdict == :found { scene.sprites[piece].look.glint = flash(@age_ms - 250) }
     if verdict != :ice { scene.tracks.push(@track_of(piece)) }
   }
 

@@ -30,6 +30,7 @@ test "the replay slows down at an encounter" {
 
 test "the replay shows the real diamonds, moving just as they did in the round" {
   var replay = replay_of(5, 1)
+  replay.advance(1300)
   time = each(0, 4003, 20_000)
   replay.pause_at(time)
   scene = replay.scene()
@@ -58,4 +59,18 @@ test "an encounter's pin is between its two pieces, and joins them only while th
       pair: (diamond.position, cube.position),
     }
   }
+}
+
+test "the frost melts from the diamonds, and only the found ones glint" {
+  var replay = replay_of(5, 1)
+  expect replay.scene().sprites.all(sprite => sprite.look.gem == 0.0)
+  replay.advance(500)
+  for piece, sprite in replay.scene().sprites {
+    expect (sprite.look.glint > 0.0) == (replay.round.verdict(piece) == :found)
+  }
+
+  expect replay.is_animating()
+  replay.advance(800)
+  expect not replay.is_animating()
+    and replay.scene().sprites.all(sprite => sprite.look.glint == 0.0)
 }
