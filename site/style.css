@@ -7,6 +7,7 @@
   --font-size: 0.9375rem;
   --radius: 0.6rem;
   --table: #07161b;
+  --wall: #06141a;
   --gold: #e9c87c;
   --soft: #a9c2ca;
   --found: #6fe3a5;
@@ -27,7 +28,7 @@ body { margin: 0; background: var(--table); }
 }
 
 .game > #stage { grid-area: stage; }
-.masthead, .sidebar { border-left: 1px solid var(--hairline); background: #06141a; }
+.masthead, .sidebar { border-left: 1px solid var(--hairline); background: var(--wall); }
 
 h1, h2 { font-family: var(--font-heading); }
 
@@ -40,6 +41,23 @@ h1, h2 { font-family: var(--font-heading); }
 
 .sidebar { grid-area: side; display: grid; grid-template-columns: minmax(0, 1fr); align-content: start; gap: 1rem; padding: 0.25rem 1.5rem 1rem; overflow-y: auto; }
 
+/* A wide window has room for the chart on the other side, where it needn't be scrolled to. */
+@media (min-width: 78rem) and (min-aspect-ratio: 17/10) {
+  .game {
+    grid-template: "masthead stage panel" auto "limits stage panel" minmax(0, 1fr) / clamp(20rem, 23vw, 27rem) minmax(0, 1fr) clamp(22rem, 24vw, 27rem);
+    background: radial-gradient(ellipse 45% 90% at 50% 45%, #14403f, #0c272b 55%, var(--table));
+    --chart-height: none;
+    --list-height: max(6.3rem, 100dvh - 30rem);
+  }
+
+  .sidebar { display: contents; }
+  .masthead { border-left: 0; border-right: 1px solid var(--hairline); }
+  .masthead h1 { font-size: 1.65rem; }
+  .sidebar > section { align-content: safe center; padding: 1rem 1.5rem; overflow-y: auto; background: var(--wall); }
+  .sidebar > #panel { grid-area: panel; border-left: 1px solid var(--hairline); }
+  .sidebar > #limits { grid-area: limits; padding-bottom: 10dvh; border-top: 0; border-right: 1px solid var(--hairline); }
+}
+
 @media (max-aspect-ratio: 1), (max-width: 40rem) {
   .game {
     grid-template: "masthead" auto "stage" min(100vw, 62svh) "side" auto / minmax(0, 1fr);
@@ -50,6 +68,7 @@ h1, h2 { font-family: var(--font-heading); }
   }
 
   .sidebar { box-sizing: border-box; justify-self: center; width: min(100%, 34rem); padding-inline: 1rem; }
+  .game > #stage { margin-bottom: 0.5rem; border-block: 1px solid var(--hairline); }
   .masthead, .sidebar { border: 0; background: none; }
   .masthead { align-items: center; padding: 0.7rem 1rem; }
   .masthead h1 { font-size: 1.25rem; }

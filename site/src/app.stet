@@ -22,7 +22,7 @@ view Page() {
       <Help/>
     </header>
     <Stage/>
-    <div class="sidebar">
+    <div id="sidebar" class="sidebar">
       <Panel/>
       <Limits/>
     </div>

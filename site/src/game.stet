@@ -38,6 +38,9 @@ fn put_on_tray(take next: Round?) {
 
 pub fn start() {
   put_on_tray(Round(progress.next_level, Dealer.seeds()))
+
+  // On a small screen, the button may have been below the tray or the instructions.
+  Window.scroll("sidebar", 0, 0)
   Window.scroll_into_view("stage")
 }
 

@@ -3,7 +3,7 @@ import browser
 import vectors { vec2 }
 import ../rules/round { Verdict }
 import ../rules/scene { Pin, Track }
-import ../rules/spot { Vector }
+import ../rules/spot { Vector, sideways }
 import ./shapes { Pen, fill, stroke, trace_circle, trace_line }
 
 const gold = "#e9c87c"
@@ -58,17 +58,21 @@ pub fn paint_place(pen: Pen, pin: Pin) {
   }
 }
 
-// Goes above the pieces, while the encounter lasts.
+// Goes above the pieces while the encounter lasts. It stands beside the pair, clear of their
+// letters, on the side that faces the middle of the tray.
 pub fn paint_number(pen: Pen, pin: Pin) {
   (diamond, cube) = pin.pair else return
-  paint_badge(pen, (diamond + cube) / 2.0, "{pin.number}", "#ffffff", ink)
+  middle = (diamond + cube) / 2.0
+  aside = sideways(cube - diamond).normalize_or_zero() * 39.0
+  place = if aside.dot(middle) > 0.0 { middle - aside } else { middle + aside }
+  paint_badge(pen, place, "{pin.number}", "#ffffff", ink)
 }
 
 fn paint_badge(pen: Pen, middle: Vector, text: Str, background: Str, color: Str) {
-  trace_circle(pen, middle, 8.0)
+  trace_circle(pen, middle, 8.8)
   fill(pen, background)
-  pen.font = "bold 10px system-ui, sans-serif"
+  pen.font = "bold 11.5px system-ui, sans-serif"
   pen.text_align = :center
   pen.fill_style = color
-  pen.fill_text(text, middle.x, middle.y + 3.6)
+  pen.fill_text(text, middle.x, middle.y + 4.1)
 }

@@ -2,9 +2,8 @@
 // diamonds. Distances are in millimeters.
 import math { tau }
 import random { Rng }
-import vectors { vec2 }
 import ./layout { Layout, piece_count, piece_radius, roaming_radius, separate_distance }
-import ./spot { Spot, Vector, mm, polar }
+import ./spot { Spot, Vector, mm, polar, sideways }
 
 const touching_distance = F64(2 * piece_radius / mm)
 
@@ -74,8 +73,6 @@ fn Body.slide(edit self, forces: Forces, whim: F64) {
   @angle += (@spin + @curve) * stride / 110.0
   @spin -= @spin * stride / 200.0
 }
-
-fn sideways(vector: Vector) -> Vector { vec2(-vector.y, vector.x) }
 
 // Lets two pieces act on each other, and returns how hard they bumped.
 fn meet(edit a: Body, edit b: Body, forces: Forces) -> F64 {

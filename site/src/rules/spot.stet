@@ -29,3 +29,6 @@ pub fn Spot.squared_distance_to(self, other: Spot) -> Int {
 
 // The point at this distance from the middle, in this direction.
 pub fn polar(distance: F64, angle: F64) -> Vector { vec2(angle.cos(), angle.sin()) * distance }
+
+// The same vector, turned a quarter of the way round clockwise.
+pub fn sideways(vector: Vector) -> Vector { vec2(-vector.y, vector.x) }

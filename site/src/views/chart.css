@@ -1,4 +1,4 @@
-svg { display: block; width: 100%; overflow: visible; }
+svg { display: block; width: 100%; max-height: var(--chart-height, 17rem); overflow: visible; }
 text { fill: var(--soft); font-size: 11px; font-variant-numeric: tabular-nums; }
 .unit { font-style: italic; }
 .speed { text-anchor: end; }

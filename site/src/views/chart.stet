@@ -6,8 +6,8 @@ import ./words { level_text }
 
 const left = 30
 const top = 18
-const cell_width = 55
-const cell_height = 19
+const cell_width = 45
+const cell_height = 20
 const right = left + most_diamonds * cell_width
 const bottom = top + top_speed * cell_height
 
@@ -83,7 +83,7 @@ view Cell(level: Level, tally: Tally) {
       <Mark is_within_reach={false}/>
     }
     if tally.played > 1 {
-      <text class="tally" x="9" y="3.5">"{tally.clean}/{tally.played}"</text>
+      <text class="tally" x="8" y="3.5">"{tally.clean}/{tally.played}"</text>
     }
   </g>
 }

@@ -1,5 +1,6 @@
-.limits { display: grid; gap: 0.35rem; padding-top: 0.7rem; border-top: 1px solid var(--hairline); transition: opacity 400ms; }
-.limits[inert] { opacity: 0.25; }
+.limits { display: grid; gap: 0.35rem; padding-top: 0.7rem; border-top: 1px solid var(--hairline); }
+.limits > :global(*) { transition: opacity 400ms; }
+.limits[inert] > :global(*) { opacity: 0.25; }
 
 header { display: flex; align-items: center; gap: 0.25rem; }
 h2 { margin: 0 auto 0 0; font-size: 1.25rem; font-weight: 400; }

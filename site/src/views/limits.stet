@@ -10,7 +10,7 @@ pub view Limits() {
   live rounds = progress.logbook.scores.size
 
   // It fades during a round, so as not to draw the eye.
-  <section class="limits" aria-label="Your limits" inert={game.is_under_way}>
+  <section id="limits" class="limits" aria-label="Your limits" inert={game.is_under_way}>
     <header>
       <h2>"Your limits"</h2>
       if @rounds > 0 {

@@ -41,11 +41,11 @@ test "the chart marks each level that was played, and joins the limits" {
   expect tab.count(css("[data-tip='3 diamonds at 20 cm/s: all found in 1 of 3 rounds'] .missed"))
     == 1
 
-  // Columns are 55 wide, starting from 30, and rows are 19 high, going up from 208.
-  expect tab.attribute(css(".frontier"), "points") == some("112.5,103.5 167.5,141.5 277.5,179.5")
-  expect tab.attribute(cell("2 diamonds at 24"), "transform") == some("translate(112.5 103.5)")
-  expect tab.attribute(css(".count", text: "2"), "x") == some("112.5")
-  expect tab.attribute(css(".speed", text: "24"), "y") == some("107.5")
+  // Columns are 45 wide, starting from 30, and rows are 20 high, going up from 218.
+  expect tab.attribute(css(".frontier"), "points") == some("97.5,108 142.5,148 232.5,188")
+  expect tab.attribute(cell("2 diamonds at 24"), "transform") == some("translate(97.5 108)")
+  expect tab.attribute(css(".count", text: "2"), "x") == some("97.5")
+  expect tab.attribute(css(".speed", text: "24"), "y") == some("112")
 }
 
 test "rounds are charted once each, steer the next level, and outlast a reload" {

@@ -10,8 +10,8 @@ table explain(reason: Reason) -> Str {
   :first_round   => "Start here, and the rounds will adapt to you."
   :faster        => "Next, a little faster."
   :slower        => "Next, a little slower."
-  :more_diamonds => "That's about your edge. Next, one more diamond."
-  :back_to_one   => "Next, a single diamond. How fast can you go?"
+  :more_diamonds => "Next, try one more diamond."
+  :back_to_one   => "Next, back to a single diamond."
 }
 
 pub view NextRound(label: Str) {

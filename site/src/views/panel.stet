@@ -10,7 +10,7 @@ import ./words { diamonds_text, level_text }
 pub view Panel() {
   live words = if game.round is some(round) { words_for(round) } else { welcome() }
 
-  <section class="panel" aria-label="The round">
+  <section id="panel" class="panel" aria-label="The round">
     <div role="status">
       <h2>{@words.title}</h2>
       <p>{@words.detail}</p>

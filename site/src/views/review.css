@@ -20,7 +20,7 @@ h3 { margin: 0 0 0.25rem; color: var(--soft); font-size: 0.72rem; letter-spacing
 .no-encounters { margin: 0; color: var(--soft); }
 
 /* Half of a row shows at the bottom of a long list, as a sign that it scrolls. */
-.encounters { max-height: 6.3rem; margin: 0; padding: 0; overflow-y: auto; list-style: none; scrollbar-width: thin; }
+.encounters { max-height: var(--list-height, 6.3rem); margin: 0; padding: 0; overflow-y: auto; list-style: none; scrollbar-width: thin; }
 .encounters li { margin: 0; }
 .encounters button { display: flex; align-items: center; gap: 0.55rem; width: 100%; min-height: 1.8rem; padding: 0 0.4rem; border-radius: 0.4rem; outline-offset: -2px; }
 .encounters button:hover { background: #ffffff12; }

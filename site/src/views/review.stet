@@ -43,7 +43,7 @@ view Transport(replay: Replay) {
         "Pause"
       } else {
         <Icon name={icons.play}/>
-        "Replay"
+        if replay.time_ms() == replay.duration_ms() { "Replay" } else { "Play" }
       }
     </button>
     <div class="timeline">

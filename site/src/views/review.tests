@@ -47,7 +47,7 @@ test "the replay plays, pauses and scrubs, and a new round puts an end to it" {
   tab.type("Time in the replay", "8000")
   tab.press_in("Time in the replay", "right")
   expect time_shown(tab) == "8.1 s"
-  tab.click("Replay")
+  tab.click("Play")
   wait(2s)
   expect time_shown(tab) == "9.4 s" and tab.is_visible("Replay")
 

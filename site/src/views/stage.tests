@@ -1,5 +1,5 @@
 // These read the canvas's own pixels, and compare them with the known round's film.
-import test_tabs { BrowserTab, TestColor, css, wait }
+import test_tabs { BrowserTab, TestColor, becomes_true, css, wait }
 import ../dealer { Dealer }
 import ../player { KnownDealer, button_for, open_game, play, wait_for_the_stop }
 import ../rules/film { Frame }
@@ -85,4 +85,15 @@ test "a found diamond is ringed in green, a lost one in pink, and a wrong cube i
       expect (color.r - red).abs() + (color.g - green).abs() + (color.b - blue).abs() < 40
     }
   }
+}
+
+test "on a small phone, starting a round brings the whole tray into view" {
+  tab = open_game()
+  tab.resize(360, 480)
+  tab.scroll_by(css("#stage"), 0.0, 400.0)
+  expect becomes_true(2s, () => tab.bounding_box(css("#stage")).y < -50.0)
+  tab.click("Drop the diamonds")
+  wait(500ms)
+  stage = tab.bounding_box(css("#stage"))
+  expect stage.y > -1.0 and stage.y + stage.height <= 480.0
 }
