@@ -11,6 +11,7 @@ test "the page opens on a tray of ice" {
 }
 
 test "nothing can be picked until the tray has stopped" {
+  set_time_limit(120s)
   tab = open_game()
   tab.click("Drop the diamonds")
   expect headline(tab) == "Watch for the glint" and detail(tab) == "3 diamonds at 12 cm/s."
@@ -23,6 +24,7 @@ test "nothing can be picked until the tray has stopped" {
 }
 
 test "the result says how many were found" {
+  set_time_limit(120s)
   (mistakes, title) = each((0, "You found all 3"), (1, "You found 2 of 3"), (3, "Nothing but ice"))
   tab = open_game()
   play(tab, 3, 3, mistakes)
@@ -30,6 +32,7 @@ test "the result says how many were found" {
 }
 
 test "an answer needs exactly one pick for each diamond" {
+  set_time_limit(120s)
   tab = open_game()
   tab.click("Drop the diamonds")
   wait_for_the_stop(tab)
@@ -48,6 +51,7 @@ test "an answer needs exactly one pick for each diamond" {
 }
 
 test "the level stays within its limits, and the round is played at it" {
+  set_time_limit(120s)
   tab = open_game()
   for _ in 0..2 { tab.click("Fewer diamonds") }
   for _ in 0..7 { tab.click("Faster") }
@@ -58,6 +62,7 @@ test "the level stays within its limits, and the round is played at it" {
 }
 
 test "a stopped round stays stopped, and the next one starts from the drop" {
+  set_time_limit(120s)
   tab = open_game()
   tab.click("Drop the diamonds")
   wait(11s)
@@ -76,6 +81,7 @@ test "a double click doesn't start a round and then stop it" {
 }
 
 test "hiding the tab calls off a swirl, but keeps the picks of a tray that has stopped" {
+  set_time_limit(120s)
   tab = open_game()
   tab.click("Drop the diamonds")
   wait(5s)

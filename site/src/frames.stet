@@ -1,7 +1,7 @@
 // Counts the time from one of the screen's frames to the next.
 
 // After a longer gap than this, play goes on from where it was, and doesn't jump ahead.
-const longest_gap_ms = 250
+const longest_gap_ms = 100
 
 pub type FrameTimer { last_ms: Int? = none }
 
@@ -17,5 +17,5 @@ pub fn FrameTimer.lap(edit self, frame_time: F64) -> u16 {
 
 test "fractions of a millisecond aren't lost, and a long gap counts as a short one" {
   var timer = FrameTimer()
-  expect [100.0, 116.7, 133.3, 150.0, 9000.0].map(time => timer.lap(time)) == [0, 16, 17, 17, 250]
+  expect [100.0, 116.7, 133.3, 150.0, 9000.0].map(time => timer.lap(time)) == [0, 16, 17, 17, 100]
 }

@@ -5,6 +5,7 @@ import ./player { KnownDealer, headline, open_game, wait_for_the_stop }
 with test_tabs, Dealer = KnownDealer {}
 
 test "a whole round can be played by keyboard" {
+  set_time_limit(120s)
   tab = open_game()
   tab.press("enter")
   wait(4s)

@@ -12,11 +12,12 @@ pub KnownDealer is Dealer {
   fn seeds(self) -> Seeds { Seeds { swirl: 1, diamonds: 1 } }
 }
 
+// Ten frames a second is the fewest at which the game keeps to real time.
 pub fn open_game() -> BrowserTab {
   tab = open_blank_tab()
   tab.resize(900, 600)
   tab.visit("/")
-  tab.set_frame_rate(4)
+  tab.set_frame_rate(10)
   tab
 }
 

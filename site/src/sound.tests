@@ -11,6 +11,7 @@ SilentSpeaker is Speaker {
 with test_tabs, Dealer = player.KnownDealer {}, Speaker = SilentSpeaker {}
 
 test "a round is heard from the drop to the result" {
+  set_time_limit(120s)
   (mistakes, ending) = each((0, Cue.clean), (1, Cue.flawed))
   player.play(player.open_game(), 3, 3, mistakes)
   heard = Speaker.play.calls.map(call => call.args.cue)
@@ -20,6 +21,7 @@ test "a round is heard from the drop to the result" {
 }
 
 test "with the sound off nothing is heard, even after a reload" {
+  set_time_limit(120s)
   tab = player.open_game()
   tab.click("Sound")
   tab.reload()

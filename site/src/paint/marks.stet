@@ -71,8 +71,6 @@ pub fn paint_number(pen: Pen, pin: Pin) {
 fn paint_badge(pen: Pen, middle: Vector, text: Str, background: Str, color: Str) {
   trace_circle(pen, middle, 8.8)
   fill(pen, background)
-  pen.font = "bold 11.5px system-ui, sans-serif"
-  pen.text_align = :center
   pen.fill_style = color
   pen.fill_text(text, middle.x, middle.y + 4.1)
 }

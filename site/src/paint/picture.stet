@@ -25,6 +25,8 @@ fn begin(pen: Pen, pixels: Int) {
   pen.translate(picture_mm / 2.0, picture_mm / 2.0)
   pen.line_cap = :round
   pen.line_join = :round
+  pen.font = "bold 11.5px system-ui, sans-serif"
+  pen.text_align = :center
 }
 
 pub fn paint_scene(pen: Pen, scene: Scene, backdrop: HTMLCanvasElement) {

@@ -63,6 +63,7 @@ test "rounds are charted once each, steer the next level, and outlast a reload" 
 }
 
 test "a cell of the chart chooses the level, for one round" {
+  set_time_limit(120s)
   tab = open_game()
   tab.click(cell("6 diamonds at 8 "))
   expect chosen_level(tab) == ["6 diamonds", "8 cm/s"]
@@ -98,6 +99,7 @@ test "rounds that overlap in two tabs are both kept" {
 }
 
 test "a damaged logbook doesn't stop the game" {
+  set_time_limit(120s)
   tab = open_game()
   tab.store(:local, "logbook", `{"scores":[{"level":{"diamonds":99,"speed":0},"found":1}]}`)
   tab.reload()

@@ -8,6 +8,7 @@ with test_tabs, Dealer = KnownDealer {}
 fn time_shown(tab: BrowserTab) -> Text { tab.texts(css(".transport .time"))[0] }
 
 test "a flawed answer lists its verdicts and encounters, and each leads to its moment" {
+  set_time_limit(120s)
   tab = open_game()
   play(tab, 3, 3, 2)
   expect tab.texts(css(".verdicts li")) == ["Found: P", "Lost: D, N", "Only ice: B, M"]
@@ -26,12 +27,14 @@ test "a flawed answer lists its verdicts and encounters, and each leads to its m
 }
 
 test "the page says so when a lost diamond never met the wrong cube" {
+  set_time_limit(120s)
   tab = open_game()
   play(tab, 3, 3, 1)
   expect tab.count(css(".no-encounters")) == 1 and tab.count(css(".story")) == 0
 }
 
 test "the replay plays, pauses and scrubs, and a new round puts an end to it" {
+  set_time_limit(120s)
   tab = open_game()
   play(tab, 3, 3, 0)
   expect tab.texts(css(".verdicts li")) == ["Found: D, N, P"]

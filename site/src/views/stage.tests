@@ -31,6 +31,7 @@ fn truth_of(round: Round) -> List<Text> {
 }
 
 test "the diamonds show at the drop, are ice at the stop, and show again after the answer" {
+  set_time_limit(120s)
   round = stopped_round(3)
   tab = open_game()
   tab.click("Drop the diamonds")
@@ -50,6 +51,7 @@ test "the diamonds show at the drop, are ice at the stop, and show again after t
 }
 
 test "each button lies over its own piece, at any size of window" {
+  set_time_limit(120s)
   round = stopped_round(3)
   tab = open_game()
   tab.click("Drop the diamonds")
@@ -70,6 +72,7 @@ test "each button lies over its own piece, at any size of window" {
 }
 
 test "a found diamond is ringed in green, a lost one in pink, and a wrong cube in amber" {
+  set_time_limit(120s)
   round = answered(stopped_round(3), 1)
   tab = open_game()
   play(tab, 3, 3, 1)
