@@ -96,3 +96,11 @@ test "hiding the tab calls off a swirl, but keeps the picks of a tray that has s
   tab.show()
   expect tab.texts(css(".piece[aria-pressed=true]")) == ["A"]
 }
+
+test "no run of clicks, keys and reloads breaks the page" {
+  set_time_limit(120s)
+  tab = open_game()
+  if each(false, true) { play(tab, 3, 3, 2) }
+  tab.run_random_steps(40)
+  expect tab.is_visible(role(:img, "A tray of ice"))
+}

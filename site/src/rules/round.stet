@@ -93,6 +93,9 @@ pub fn Round.answer(edit self) -> Bool {
 }
 
 pub fn Round.verdict(self, piece: Piece) -> Verdict {
+  claim (result == :lost) == (@diamonds.has(piece) and not @picks.has(piece))
+  claim (result == :wrong) == (@picks.has(piece) and not @diamonds.has(piece))
+
   judge(@diamonds.has(piece), @picks.has(piece))
 }
 

@@ -2,7 +2,7 @@
 import test_tabs { BrowserTab, TestColor, becomes_true, css, wait }
 import ../dealer { Dealer }
 import ../player { KnownDealer, button_for, open_game, play, wait_for_the_stop }
-import ../rules/film { Frame }
+import ../rules/film { Film, Frame }
 import ../rules/helpers { answered, stopped_round }
 import ../rules/round { Verdict }
 import ../rules/spot { Spot }
@@ -99,4 +99,31 @@ test "on a small phone, starting a round brings the whole tray into view" {
   wait(500ms)
   stage = tab.bounding_box(css("#stage"))
   expect stage.y > -1.0 and stage.y + stage.height <= 480.0
+}
+
+test "in mid-swirl, napkins lie on the tray and nothing shows through them" {
+  film = stopped_round(3).film
+  tab = open_game()
+  tab.click("Drop the diamonds")
+
+  // This is 2.3 seconds into the swirl, when a cube is beneath the first napkin.
+  wait(5850ms)
+  frame = film.frame_at(2300)
+  expect frame.layout.spots.any(spot => frame.napkins[0].hides(spot))
+  for napkin in frame.napkins {
+    color = color_at(tab, napkin.middle)
+    expect color.r > 210 and color.r > color.b
+  }
+}
+
+test "the tray idles before the first round, unless the player has asked for less motion" {
+  wants_stillness = each(false, true)
+  tab = open_game()
+  tab.set_reduced_motion(wants_stillness)
+  tab.reload()
+  start = Film(2, 7).frames[0]
+  before = things_in(tab, start)
+  wait(2s)
+  expect before.count(thing => thing == "diamond") == 3
+  expect (things_in(tab, start) == before) == wants_stillness
 }
