@@ -17,6 +17,7 @@ pub var replay: Replay? = none
 pub type Notice = looked_away | no_picks_left
 pub var notice: Notice? = none
 
+// This plays while there's no round.
 var showcase = Frozen.of(Film(2, 7))
 var showcase_ms = 0
 
@@ -64,7 +65,7 @@ pub fn answer() {
   @round = answered
   @replay = Replay.of(answered)
   progress.record(answered)
-  sound.play(if answered.found_count() == answered.level.diamonds { :clean } else { :flawed })
+  sound.play(if answered.is_clean() { :clean } else { :flawed })
 }
 
 pub fn play_or_pause() {

@@ -124,6 +124,8 @@ pub fn Round.found_count(self) -> Int {
   @diamonds.count(diamond => @picks.has(diamond))
 }
 
+pub fn Round.is_clean(self) -> Bool { @found_count() == @level.diamonds }
+
 // Nobody is asked for an answer while a piece is near a napkin or another piece.
 pub proof fn tray_is_clear_for_picking(round: Round, a: Piece, b: Piece) {
   require round.phase() == :picking, a != b

@@ -48,13 +48,20 @@ fn welcome() -> Words {
 
 fn words_for(round: Round) -> Words {
   count = round.level.diamonds
-  them = if count == 1 { "it" } else { "them" }
-  match round.phase() {
-    :dropping => Words { title: "Watch for the glint", detail: "{level_text(round.level)}." }
-    :swirling => Words { title: "Keep your eyes on {them}", detail: "{level_text(round.level)}." }
-    :picking => Words { title: "Pick out {diamonds_text(count)}", detail: picking_hint(round) }
-    :answered => outcome(round)
+  title: Text = match round.phase() {
+    :dropping => "Watch for the glint"
+    :swirling => "Keep your eyes on {if count == 1 { "it" } else { "them" }}"
+    :picking => "Pick out {diamonds_text(count)}"
+    :answered => outcome(round.found_count(), count)
   }
+
+  detail = if round.phase() == :picking {
+    picking_hint(round)
+  } else {
+    "{level_text(round.level)}."
+  }
+
+  Words { title, detail }
 }
 
 fn picking_hint(round: Round) -> Text {
@@ -62,29 +69,25 @@ fn picking_hint(round: Round) -> Text {
     return "You have no picks left. Choose one again to put it back."
   }
 
-  if round.picks_left() == 0 {
-    return "Sure? You can still choose one again to put it back."
+  match round.picks_left() {
+    0 => "Sure? You can still choose one again to put it back."
+    left if round.picks.is_empty() => "Choose {left} on the tray. If you've lost track, guess."
+    left => "Choose {left} more. If you've lost track, guess."
   }
-
-  "Choose {round.picks_left()} {if round.picks.is_empty() { "on the tray" } else { "more" }}. If you've lost track, guess."
 }
 
-fn outcome(round: Round) -> Words {
-  (found, count) = (round.found_count(), round.level.diamonds)
-  title = match found {
-    _ if found == count => if count == 1 {
-      "You found it"
-    } else if count == 2 {
-      "You found both"
-    } else {
-      "You found all {count}"
-    }
-    0 => "Nothing but ice"
+fn outcome(found: Int, count: Int) -> Text {
+  match (found, count) {
+    (0, _) => "Nothing but ice"
+    (1, 1) => "You found it"
+    (2, 2) => "You found both"
+    _ if found == count => "You found all {count}"
     else => "You found {found} of {count}"
   }
-
-  Words { title, detail: "{level_text(round.level)}." }
 }
+
+expect [outcome(0, 1), outcome(1, 2), outcome(2, 2)]
+  == ["Nothing but ice", "You found 1 of 2", "You found both"]
 
 view Picks(round: Round) {
   <div class="slots" role="img" aria-label="{round.picks.size} of {round.level.diamonds} picked">

@@ -12,7 +12,7 @@ pub view Review(replay: Replay) {
   <Transport replay={replay}/>
   if not replay.encounters.is_empty() {
     <Encounters replay={replay}/>
-  } else if replay.round.found_count() < replay.round.level.diamonds {
+  } else if not replay.round.is_clean() {
     <p class="no-encounters">
       "No lost diamond came within 2 cm of a cube that you picked. Watch the replay to see where it went."
     </p>
