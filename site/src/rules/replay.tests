@@ -74,3 +74,26 @@ test "the frost melts from the diamonds, and only the found ones glint" {
   expect not replay.is_animating()
     and replay.scene().sprites.all(sprite => sprite.look.glint == 0.0)
 }
+
+test "a followed piece has its own letter, and a trail of where it has just been" {
+  var replay = replay_of(5, 1)
+  replay.pause_at(4000)
+  film = replay.round.film
+  wrong = replay.round.pieces_with(:wrong)[0]
+  track = replay.scene().tracks.filter(it => it.verdict == :wrong)[0]
+  for verdict in [Verdict.found, Verdict.lost, Verdict.wrong] {
+    expect replay.scene().tracks.filter(it => it.verdict == verdict).map(it => it.letter)
+      == replay.round.pieces_with(verdict).map(piece => letter_of(film, piece))
+  }
+
+  // At 20 cm/s, half of a 13 cm trail is 325 ms.
+  expect track.trail[0] == track.position
+  expect track.trail[14] == pose_at(film, 3675, wrong).position
+}
+
+test "the napkins are sheer only while they may be hiding something" {
+  var replay = replay_of(5, 1)
+  (time, is_sheer) = each((0, false), (4000, true), (20_000, false))
+  replay.pause_at(time)
+  expect replay.scene().are_napkins_sheer == is_sheer
+}

@@ -2,6 +2,7 @@
 import test_tabs { BrowserTab, TestColor, becomes_true, css, wait }
 import ../dealer { Dealer }
 import ../player { KnownDealer, button_for, open_game, play, wait_for_the_stop }
+import ../rules/encounters { encounters_in }
 import ../rules/film { Film, Frame }
 import ../rules/helpers { answered, stopped_round }
 import ../rules/round { Verdict }
@@ -126,4 +127,31 @@ test "the tray idles before the first round, unless the player has asked for les
   wait(2s)
   expect before.count(thing => thing == "diamond") == 3
   expect (things_in(tab, start) == before) == wants_stillness
+}
+
+test "a gold ring goes round the picked piece, and no other" {
+  set_time_limit(120s)
+  round = stopped_round(3)
+  tab = open_game()
+  tab.click("Drop the diamonds")
+  wait_for_the_stop(tab)
+  tab.click(button_for(round, 5))
+  for piece, spot in round.film.last_frame().layout.spots {
+    color = color_at(tab, spot, right: 23.0)
+    expect (color.r > 210 and color.b < 150) == (piece == 5)
+  }
+}
+
+test "an encounter's place has a dark pin, which lights up when it's chosen" {
+  set_time_limit(120s)
+  round = answered(stopped_round(3), 2)
+  sixth = encounters_in(round)[5]
+  spots = round.film.frames[sixth.nearest].layout.spots
+  place = Spot.nearest_to((spots[sixth.diamond].in_mm() + spots[sixth.cube].in_mm()) / 2.0)
+  tab = open_game()
+  play(tab, 3, 3, 2)
+  bare_tray = color_at(tab, place, right: 13.0)
+  expect color_at(tab, place, right: 6.0).b < bare_tray.b - 15
+  tab.click(css(".encounters li:last-child button"))
+  expect color_at(tab, place).r > bare_tray.r + 40
 }
