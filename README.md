@@ -43,12 +43,12 @@ A whole swirl is worked out first, as a *film*, by physics that's never told whi
 
 These are proved too:
 
-- An answer has exactly one pick for each diamond, and it's final. A round is clean exactly when every diamond was picked.
+- An answer has exactly one pick for each diamond, and it's final. The score is full exactly when every diamond was picked.
 - The replay's list covers every frame in which a lost diamond was within 2 cm of a wrongly picked cube, and no other. The moment, the gap and the napkin that it reports for each encounter are only tested.
 - A limit is the fastest speed that's within your reach, and you've found every diamond at it at least once. Counting "at least half", saving the rounds and drawing the chart are only tested.
-- After a miss, the suggested level is slower or has fewer diamonds, unless it's the easiest of all. After a clean round it's faster or has more diamonds, unless it's at the top speed. That this finds a steady player's limits in 20 rounds is tested, on four such players.
+- After a miss, the suggested level is slower or has fewer diamonds, unless it's the easiest of all. After a full score it's faster or has more diamonds, unless it's at the top speed. That this finds a steady player's limits in 20 rounds is tested, on four such players.
 
-The proofs are about calls that return. Page tests play whole rounds by pointer and by keyboard, and read back the words, the chart and the canvas's pixels. They check which sounds are asked for, but nobody has listened to them.
+The proofs are about calls that return. The claims measure distance with the same small functions as the code, and those are only tested. Page tests play whole rounds by pointer and by keyboard, and read back the words, the chart and the canvas's pixels. They check which sounds are asked for, but nobody has listened to them.
 
 ## The code
 
