@@ -2,6 +2,7 @@
 // plays the very same frames again. It's made before anyone has chosen the diamonds.
 import random
 import vectors { vec2 }
+import ./easing { ramp }
 import ./layout { Layout, are_apart, follows, piece_count, separate_distance }
 import ./level { Speed, cm_per_second }
 import ./napkin { Napkin }
@@ -74,11 +75,14 @@ fn attempt(speed: Speed, take rng: random.Rng) -> Film? {
 
 fn forces_at(time: Int, thief: Thief, speed: Speed) -> Forces {
   mm_per_frame = F64(10 * cm_per_second(speed) * frame_ms) / 1000.0
+
+  // A crowd against the rim opens slowly, so it's pushed harder if it keeps the player waiting.
+  impatience = ramp(time - swirl_ms - braking_ms, 200, 1000)
   Forces {
     stride: mm_per_frame * effort(time),
     tilt: thief.tilt(time),
     swirl: thief.swirl(time),
-    spreading: braking(time),
+    spreading: braking(time) + 3.0 * impatience,
   }
 }
 

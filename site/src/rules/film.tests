@@ -57,3 +57,9 @@ test "a film holds still outside its own time" {
   expect film.frame_at(807).layout == film.frames[100].layout
   expect film.frame_at(99_000).layout == film.last_frame().layout
 }
+
+test "the most crowded trays that are known settle in time too" {
+  (speed, seed) = each((6, 2625), (7, 3696), (9, 5228), (7, 7216))
+  film = attempt(speed, random.new(seed)) else panic("the pieces were stuck")
+  expect film.duration_ms() <= 11_000
+}

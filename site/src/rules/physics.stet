@@ -11,8 +11,8 @@ const touching_distance = F64(2 * piece_radius / mm)
 const wall_distance = F64(roaming_radius / mm) - 0.1
 const resting_distance = F64(separate_distance / mm) + 10.0
 
-// What acts on the pieces during one frame. `stride` is how far a piece slides, and `spreading`,
-// from 0 to 1, is how strongly neighbors drift apart.
+// What acts on the pieces during one frame. `stride` is how far a piece slides, and `spreading`
+// is how strongly neighbors drift apart.
 pub data Forces { stride: F64, tilt: Vector, swirl: F64, spreading: F64 }
 
 // A heading's length is 1, except just after a bounce. `curve` is the piece's own wish to turn.
