@@ -1,7 +1,7 @@
 // What the page tests share: a dealer whose luck is known, and the steps of a round.
 import test_tabs { BrowserTab, becomes_true, css, open_blank_tab }
 import ./dealer { Dealer }
-import ./rules/helpers { cubes_of, stopped_round }
+import ./rules/helpers { cubes_of, diamonds_of, stopped_round }
 import ./rules/letters { letter_of }
 import ./rules/round { Round, Seeds }
 
@@ -37,7 +37,7 @@ pub fn play(tab: BrowserTab, diamonds: Int, speed: Int, mistakes: Int) {
   tab.click(css(".panel button.primary"))
   wait_for_the_stop(tab)
   for piece in cubes_of(round)[..mistakes] { tab.click(button_for(round, piece)) }
-  for piece in round.diamonds.keys()[mistakes..] { tab.click(button_for(round, piece)) }
+  for piece in diamonds_of(round)[mistakes..] { tab.click(button_for(round, piece)) }
 
   tab.click("Check my picks")
 }

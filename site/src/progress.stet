@@ -17,6 +17,8 @@ pub live next_level = @chosen_level else @advice.level
 pub fn choose_level(level: Level) { @chosen_level = level }
 
 pub fn record(round: Round) {
+  proved require round.phase() == :answered
+
   score = Score { level: round.level, found: round.found_count() }
   @saved.change(logbook => logbook.scores.push(score))
   @chosen_level = none

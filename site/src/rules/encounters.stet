@@ -39,6 +39,7 @@ spec fn marks_all(encounters: [Encounter], film: Film, diamond: Piece, cube: Pie
 
 // Every close encounter between a lost diamond and a wrongly picked cube, in order of time.
 pub fn encounters_in(round: Round) -> List<Encounter> {
+  proved require round.phase() == :answered
   claim every it in result {
     round.verdict(it.diamond) == :lost
       and round.verdict(it.cube) == :wrong

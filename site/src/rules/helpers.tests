@@ -10,6 +10,9 @@ pub fn stopped_round(diamonds: Int, speed: Int = 3, seed: Int = 1) -> Round {
   round
 }
 
+// A test may look at any time, which the page can't.
+pub fn diamonds_of(round: Round) -> List<Piece> { round.diamonds.keys() }
+
 pub fn cubes_of(round: Round) -> List<Piece> {
   List.filled_by(piece_count, i => Piece(i)).filter(piece => not round.diamonds.has(piece))
 }

@@ -14,10 +14,12 @@ pub type Verdict = found | lost | wrong | ice
 // other.
 pub data Seeds { swirl: Int, diamonds: Int }
 
+// Which pieces are diamonds is private to this file. Each method that tells has a `proved require`
+// on the phase, so no view, sound or scene can ask between the first movement and the answer.
 pub type Round {
   pub readonly level: Level,
   pub readonly film: Frozen<Film>,
-  pub readonly diamonds: Set<Piece>,
+  diamonds: Set<Piece>,
   pub readonly picks: Set<Piece> = Set<Piece>(),
   pub readonly clock_ms: u16 = 0,
   is_answered: Bool = false,
@@ -26,6 +28,11 @@ pub type Round {
   claim @picks.size <= @level.diamonds
   claim if @is_answered { @picks.size == @level.diamonds }
   claim if not @picks.is_empty() { @clock_ms >= drop_ms(@level) + @film.duration_ms() }
+  // These two also hold for any method that's added later.
+  claim every method { is_same_deal(self, old self) }
+  claim every method {
+    if old @is_answered { @is_answered and identical(@picks, old @picks) }
+  }
 
 // How long the diamonds take to fall, glint and frost over. More of them are shown for longer.
 pub fn drop_ms(level: Level) -> Int { 2400 + 350 * level.diamonds }
@@ -51,6 +58,15 @@ pub fn Round.phase(self) -> Phase {
 }
 
 pub fn Round.is_moving(self) -> Bool { @phase() is :dropping | :swirling }
+
+// The diamonds, in the order in which they land.
+pub fn Round.shown_diamonds(self) -> List<Piece> {
+  proved require @phase() is :dropping | :answered
+  claim result.size == @level.diamonds
+  claim every piece: Piece { result.has(piece) == @diamonds.has(piece) }
+
+  @diamonds.keys()
+}
 
 // Whether two rounds have the same diamonds in the same swirl.
 spec fn is_same_deal(a: Round, b: Round) -> Bool {
@@ -93,6 +109,8 @@ pub fn Round.answer(edit self) -> Bool {
 }
 
 pub fn Round.verdict(self, piece: Piece) -> Verdict {
+  proved require @phase() == :answered
+  claim (result == :found) == (@diamonds.has(piece) and @picks.has(piece))
   claim (result == :lost) == (@diamonds.has(piece) and not @picks.has(piece))
   claim (result == :wrong) == (@picks.has(piece) and not @diamonds.has(piece))
 
@@ -107,6 +125,7 @@ table judge(is_diamond: Bool, is_picked: Bool) -> Verdict {
 }
 
 pub fn Round.pieces_with(self, verdict: Verdict) -> List<Piece> {
+  proved require @phase() == :answered
   claim every piece: Piece { result.has(piece) == (@verdict(piece) == verdict) }
 
   var pieces = List<Piece>()
@@ -118,13 +137,18 @@ pub fn Round.pieces_with(self, verdict: Verdict) -> List<Piece> {
 }
 
 pub fn Round.found_count(self) -> Int {
+  proved require @phase() == :answered
   claim 0 <= result <= @level.diamonds
   claim (result == @level.diamonds) == every diamond in @diamonds { @picks.has(diamond) }
 
   @diamonds.count(diamond => @picks.has(diamond))
 }
 
-pub fn Round.is_clean(self) -> Bool { @found_count() == @level.diamonds }
+pub fn Round.is_clean(self) -> Bool {
+  proved require @phase() == :answered
+
+  @found_count() == @level.diamonds
+}
 
 // Nobody is asked for an answer while a piece is near a napkin or another piece.
 pub proof fn tray_is_clear_for_picking(round: Round, a: Piece, b: Piece) {

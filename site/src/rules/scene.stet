@@ -58,7 +58,9 @@ pub fn Scene.of_ice(film: Film, time: Int) -> Scene {
 pub fn Scene.of_round(round: Round) -> Scene {
   var scene = Scene.of_ice(round.film, max(round.film_ms(), 0))
   if round.phase() == :dropping {
-    for order, piece in round.diamonds.keys() { scene.sprites[piece].look = dropping(round, order) }
+    for order, piece in round.shown_diamonds() {
+      scene.sprites[piece].look = dropping(round, order)
+    }
   }
 
   for piece in round.picks { scene.sprites[piece].is_picked = true }

@@ -5,10 +5,10 @@ import ../rules/encounters { Encounter }
 import ../rules/film { Film }
 import ../rules/letters { letter_of }
 import ../rules/replay { Replay }
-import ../rules/round { Round, Verdict }
+import ../rules/round { Verdict }
 
 pub view Review(replay: Replay) {
-  <Verdicts round={replay.round}/>
+  <Verdicts replay={replay}/>
   <Transport replay={replay}/>
   if not replay.encounters.is_empty() {
     <Encounters replay={replay}/>
@@ -20,7 +20,9 @@ pub view Review(replay: Replay) {
 }
 
 // This is also the key to the rings on the tray.
-view Verdicts(round: Round) {
+view Verdicts(replay: Replay) {
+  round = replay.round
+
   <ul class="verdicts">
     for (verdict, label) in [
       (Verdict.found, "Found"),

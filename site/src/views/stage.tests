@@ -4,7 +4,7 @@ import ../dealer { Dealer }
 import ../player { KnownDealer, button_for, open_game, play, wait_for_the_stop }
 import ../rules/encounters { encounters_in }
 import ../rules/film { Film, Frame }
-import ../rules/helpers { answered, stopped_round }
+import ../rules/helpers { answered, diamonds_of, stopped_round }
 import ../rules/round { Verdict }
 import ../rules/spot { Spot }
 
@@ -28,7 +28,7 @@ fn things_in(tab: BrowserTab, frame: Frame) -> List<Text> {
 }
 
 fn truth_of(round: Round) -> List<Text> {
-  List.filled_by(16, piece => if round.diamonds.has(piece) { "diamond" } else { "cube" })
+  List.filled_by(16, piece => if diamonds_of(round).has(piece) { "diamond" } else { "cube" })
 }
 
 test "the diamonds show at the drop, are ice at the stop, and show again after the answer" {
