@@ -1,15 +1,24 @@
 // What the page tests share: a dealer whose luck is known, and the steps of a round.
-import test_tabs { BrowserTab, becomes_true, css, open_blank_tab }
+import test_tabs { BrowserTab, TestColor, becomes_true, css, open_blank_tab }
 import ./dealer { Dealer }
+import ./rules/cues { Cue }
 import ./rules/helpers { cubes_of, diamonds_of, stopped_round }
 import ./rules/letters { letter_of }
 import ./rules/round { Round, Seeds }
+import ./rules/spot { Spot }
+import ./speaker { Speaker }
 
 // Every round that this deals is the one that `stopped_round` gives for its level.
 pub data KnownDealer {}
 
 pub KnownDealer is Dealer {
   fn seeds(self) -> Seeds { Seeds { swirl: 1, diamonds: 1 } }
+}
+
+pub data SilentSpeaker {}
+
+pub SilentSpeaker is Speaker {
+  fn play(self, _cue: Cue) {}
 }
 
 // Ten frames a second is the fewest at which the game keeps to real time.
@@ -24,6 +33,13 @@ pub fn open_game() -> BrowserTab {
 pub fn headline(tab: BrowserTab) -> Text { tab.texts(css(".panel h2"))[0] }
 pub fn detail(tab: BrowserTab) -> Text { tab.texts(css(".panel [role=status] p"))[0] }
 pub fn chosen_level(tab: BrowserTab) -> List<Text> { tab.texts(css("output")) }
+
+// The color at a spot, or this many millimeters to the right of it and below it.
+pub fn color_at(tab: BrowserTab, spot: Spot, right: F64 = 0.0, down: F64 = 0.0) -> TestColor {
+  scale = tab.bounding_box(css("#tray")).width / 560.0
+  point = spot.in_mm()
+  tab.color_at(css("#tray"), (280.0 + point.x + right) * scale, (280.0 + point.y + down) * scale)
+}
 
 pub fn wait_for_the_stop(tab: BrowserTab) {
   expect becomes_true(20s, () => tab.is_visible("Check my picks"))

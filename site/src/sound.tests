@@ -2,13 +2,7 @@ import test_tabs
 import ./dealer { Dealer }
 import ./player
 
-data SilentSpeaker {}
-
-SilentSpeaker is Speaker {
-  fn play(self, _cue: Cue) {}
-}
-
-with test_tabs, Dealer = player.KnownDealer {}, Speaker = SilentSpeaker {}
+with test_tabs, Dealer = player.KnownDealer {}, Speaker = player.SilentSpeaker {}
 
 test "a round is heard from the drop to the result" {
   set_time_limit(120s)

@@ -1,7 +1,7 @@
 // These read the canvas's own pixels, and compare them with the known round's film.
-import test_tabs { BrowserTab, TestColor, becomes_true, css, wait }
+import test_tabs { BrowserTab, becomes_true, css, wait }
 import ../dealer { Dealer }
-import ../player { KnownDealer, button_for, open_game, play, wait_for_the_stop }
+import ../player { KnownDealer, button_for, color_at, open_game, play, wait_for_the_stop }
 import ../rules/encounters { encounters_in }
 import ../rules/film { Film, Frame }
 import ../rules/helpers { answered, diamonds_of, stopped_round }
@@ -9,13 +9,6 @@ import ../rules/round { Verdict }
 import ../rules/spot { Spot }
 
 with test_tabs, Dealer = KnownDealer {}
-
-// The color at a spot, or this many millimeters to the right of it and below it.
-fn color_at(tab: BrowserTab, spot: Spot, right: F64 = 0.0, down: F64 = 0.0) -> TestColor {
-  scale = tab.bounding_box(css("#tray")).width / 560.0
-  point = spot.in_mm()
-  tab.color_at(css("#tray"), (280.0 + point.x + right) * scale, (280.0 + point.y + down) * scale)
-}
 
 // A diamond's middle is nearly white, a cube's is mid blue, and the tray is dark.
 fn thing_at(tab: BrowserTab, spot: Spot) -> Text {
