@@ -3,7 +3,10 @@ import icons { Icon }
 import widgets/dialog
 import widgets/tooltips
 import ./dealer { Dealer, RandomDealer }
+import ./game
 import ./keys
+import ./paint/picture { paint_scene }
+import ./rules/scene { Scene }
 import ./sound
 import ./speaker { Speaker, WebAudioSpeaker }
 import ./views/help { Help }
@@ -13,6 +16,13 @@ import ./views/stage { Stage }
 
 with Dealer = RandomDealer {}
 with Speaker = WebAudioSpeaker {}
+
+// Until a round is answered, the painter is handed that round's own scene and no other.
+claim before paint_scene(_, scene, _) {
+  if game.round is some(round) and round.phase() != :answered {
+    identical(scene, Scene.of_round(round))
+  }
+}
 
 view Page() {
   <main class="game dark" on.keydown={keys.press(event)}>

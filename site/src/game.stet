@@ -25,10 +25,10 @@ pub live phase = @round?.phase()
 pub live is_moving = @round?.is_moving() else false
 pub live is_under_way = @round is not none and @replay is none
 
-pub live scene = match (@replay, @round) {
-  (some(replay), _) => replay.scene()
-  (none, some(round)) => Scene.of_round(round)
-  (none, none) => Scene.of_showcase(@showcase, @showcase_ms)
+pub live scene = match (@round, @replay) {
+  (some(round), some(replay)) if round.phase() == :answered => replay.scene()
+  (some(round), _) => Scene.of_round(round)
+  (none, _) => Scene.of_showcase(@showcase, @showcase_ms)
 }
 
 fn put_on_tray(take next: Round?) {

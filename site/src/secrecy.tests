@@ -61,7 +61,7 @@ fn watch(seeds: Seeds) -> List<Sight> {
   wait(2550ms)
   var sights: List<Sight> = [look(tab, round, 0, sounds_before)]
 
-  for (pause, film_ms) in [(1100ms, 100), (3900ms, 4000), (5s, 9000)] {
+  for (pause, film_ms) in [(1s, 100), (3900ms, 4000), (5s, 9000)] {
     wait(pause)
     expect headline(tab) == "Keep your eyes on them"
     sights.push(look(tab, round, film_ms, sounds_before))

@@ -5,6 +5,7 @@ import ./film { Film, frame_ms }
 import ./layout { Piece, piece_count }
 import ./level { Level }
 import ./napkin { Napkin }
+import ./places { place_at }
 import ./round { Round, Verdict, drop_ms }
 import ./spot { Vector }
 
@@ -34,18 +35,38 @@ pub data Scene {
 // Screens don't refresh in step with the film, so this blends the frames on either side of the
 // time.
 pub fn pose_at(film: Film, time: Int, piece: Piece) -> Pose {
+  claim identical(result.position, place_at(film, time, piece).in_mm())
+
   before = film.frame_at(time)
   after = film.frame_at(time + frame_ms)
   part = F64(max(time, 0) % frame_ms) / F64(frame_ms)
-  (from, to) = (before.layout.spots[piece].in_mm(), after.layout.spots[piece].in_mm())
   Pose {
-    position: from + (to - from) * part,
+    position: place_at(film, time, piece).in_mm(),
     angle: blend(before.angles[piece], after.angles[piece], part),
   }
 }
 
+// Whether the scene has the film's pieces, napkins and tilt, each as it is at this time.
+pub spec fn shows_film(scene: Scene, film: Film, time: Int) -> Bool {
+  scene.sprites.size == piece_count
+    and identical(scene.napkins, film.frame_at(time).napkins)
+    and identical(scene.tilt, film.frame_at(time).tilt)
+    and every piece: Piece {
+      identical(scene.sprites[piece].pose, pose_at(film, time, piece))
+    }
+}
+
+spec fn is_plain_ice(sprite: Sprite) -> Bool { identical(sprite.look, Look {}) }
+
+spec fn has_no_replay_marks(scene: Scene) -> Bool {
+  not scene.are_napkins_sheer and scene.tracks.is_empty() and scene.pins.is_empty()
+}
+
 // The film at this time, with every piece shown as ice.
 pub fn Scene.of_ice(film: Film, time: Int) -> Scene {
+  claim shows_film(result, film, time) and has_no_replay_marks(result)
+  claim every sprite in result.sprites { is_plain_ice(sprite) and not sprite.is_picked }
+
   frame = film.frame_at(time)
   Scene {
     sprites: List.filled_by(piece_count, piece => Sprite { pose: pose_at(film, time, piece) }),
@@ -56,6 +77,15 @@ pub fn Scene.of_ice(film: Film, time: Int) -> Scene {
 
 // What the player sees of a round until it's answered.
 pub fn Scene.of_round(round: Round) -> Scene {
+  claim shows_film(result, round.film, max(round.film_ms(), 0)) and has_no_replay_marks(result)
+  claim every piece: Piece { result.sprites[piece].is_picked == round.picks.has(piece) }
+
+  // Only a real diamond ever looks like one, and only during the drop.
+  claim every piece: Piece {
+    is_plain_ice(result.sprites[piece])
+      or (round.phase() == :dropping and round.shown_diamonds().has(piece))
+  }
+
   var scene = Scene.of_ice(round.film, max(round.film_ms(), 0))
   if round.phase() == :dropping {
     for order, piece in round.shown_diamonds() {

@@ -5,8 +5,9 @@ import ../player { KnownDealer, button_for, color_at, open_game, play, wait_for_
 import ../rules/encounters { encounters_in }
 import ../rules/film { Film, Frame }
 import ../rules/helpers { answered, diamonds_of, stopped_round }
+import ../rules/layout { are_apart }
 import ../rules/round { Verdict }
-import ../rules/spot { Spot }
+import ../rules/spot { Spot, Vector }
 
 with test_tabs, Dealer = KnownDealer {}
 
@@ -22,6 +23,40 @@ fn things_in(tab: BrowserTab, frame: Frame) -> List<Text> {
 
 fn truth_of(round: Round) -> List<Text> {
   List.filled_by(16, piece => if diamonds_of(round).has(piece) { "diamond" } else { "cube" })
+}
+
+// Where a spot is seen while the tray dips, which shifts it downhill and foreshortens it.
+fn as_seen(spot: Spot, tilt: Vector) -> Spot {
+  downhill = tilt.normalize_or_zero()
+  Spot.nearest_to(spot.in_mm() + tilt * 6.0 - tilt * (0.025 * spot.in_mm().dot(downhill)))
+}
+
+// Expects ice wherever this frame has a piece in the open, and bare tray between the pieces.
+fn expect_frame(tab: BrowserTab, frame: Frame) {
+  pieces = frame.layout.spots
+  in_the_open = pieces.filter(spot => frame.napkins.all(napkin => napkin.is_clear_of(spot)))
+  gaps = List
+    .filled_by(36, at => Spot { x: 5000 * (at % 6) - 12_500, y: 5000 * (at / 6) - 12_500 })
+    .filter(spot => frame.napkins.all(napkin => napkin.is_clear_of(spot)))
+    .filter(spot => pieces.all(piece => are_apart(piece, spot, 2400)))
+
+  expect in_the_open.size >= 5 and gaps.size >= 5
+  for spot in in_the_open { expect thing_at(tab, as_seen(spot, frame.tilt)) == "cube" }
+  for spot in gaps { expect thing_at(tab, as_seen(spot, frame.tilt)) == "tray" }
+}
+
+test "a live swirl shows the film, second by second, with every piece as ice" {
+  set_time_limit(120s)
+  film = stopped_round(3).film
+  tab = open_game()
+  tab.click("Drop the diamonds")
+
+  // The drop takes this long.
+  wait(3450ms)
+  for second in 1..=9 {
+    wait(1s)
+    expect_frame(tab, film.frame_at(1000 * second))
+  }
 }
 
 test "the diamonds show at the drop, are ice at the stop, and show again after the answer" {
