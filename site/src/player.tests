@@ -2,6 +2,7 @@
 import test_tabs { BrowserTab, TestColor, becomes_true, css, open_blank_tab }
 import ./dealer { Dealer }
 import ./rules/cues { Cue }
+import ./rules/film { Frame }
 import ./rules/helpers { cubes_of, diamonds_of, stopped_round }
 import ./rules/letters { letter_of }
 import ./rules/round { Round, Seeds }
@@ -39,6 +40,20 @@ pub fn color_at(tab: BrowserTab, spot: Spot, right: F64 = 0.0, down: F64 = 0.0) 
   scale = tab.bounding_box(css("#tray")).width / 560.0
   point = spot.in_mm()
   tab.color_at(css("#tray"), (280.0 + point.x + right) * scale, (280.0 + point.y + down) * scale)
+}
+
+// A diamond's middle is nearly white, a cube's is mid blue, and the tray is dark.
+pub fn thing_at(tab: BrowserTab, spot: Spot) -> Text {
+  red = color_at(tab, spot, right: 1.0, down: 3.0).r
+  if red > 220 { "diamond" } else if red > 90 { "cube" } else { "tray" }
+}
+
+pub fn things_in(tab: BrowserTab, frame: Frame) -> List<Text> {
+  frame.layout.spots.map(spot => thing_at(tab, spot))
+}
+
+pub fn truth_of(round: Round) -> List<Text> {
+  List.filled_by(16, piece => if diamonds_of(round).has(piece) { "diamond" } else { "cube" })
 }
 
 pub fn wait_for_the_stop(tab: BrowserTab) {

@@ -1,29 +1,18 @@
 // These read the canvas's own pixels, and compare them with the known round's film.
 import test_tabs { BrowserTab, becomes_true, css, wait }
 import ../dealer { Dealer }
-import ../player { KnownDealer, button_for, color_at, open_game, play, wait_for_the_stop }
+import ../player {
+  KnownDealer, button_for, color_at, open_game, play, thing_at, things_in, truth_of,
+  wait_for_the_stop,
+}
 import ../rules/encounters { encounters_in }
 import ../rules/film { Film, Frame }
-import ../rules/helpers { answered, diamonds_of, stopped_round }
+import ../rules/helpers { answered, stopped_round }
 import ../rules/layout { are_apart }
 import ../rules/round { Verdict }
 import ../rules/spot { Spot, Vector }
 
 with test_tabs, Dealer = KnownDealer {}
-
-// A diamond's middle is nearly white, a cube's is mid blue, and the tray is dark.
-fn thing_at(tab: BrowserTab, spot: Spot) -> Text {
-  red = color_at(tab, spot, right: 1.0, down: 3.0).r
-  if red > 220 { "diamond" } else if red > 90 { "cube" } else { "tray" }
-}
-
-fn things_in(tab: BrowserTab, frame: Frame) -> List<Text> {
-  frame.layout.spots.map(spot => thing_at(tab, spot))
-}
-
-fn truth_of(round: Round) -> List<Text> {
-  List.filled_by(16, piece => if diamonds_of(round).has(piece) { "diamond" } else { "cube" })
-}
 
 // Where a spot is seen while the tray dips, which shifts it downhill and foreshortens it.
 fn as_seen(spot: Spot, tilt: Vector) -> Spot {
