@@ -1,5 +1,6 @@
 import test_tabs { css, role, wait }
 import ./player { KnownDealer, chosen_level, detail, headline, open_game, play, wait_for_the_stop }
+import ./rules/film { Film }
 
 with test_tabs, Dealer = KnownDealer {}
 
@@ -57,8 +58,22 @@ test "the level stays within its limits, and the round is played at it" {
   for _ in 0..7 { tab.click("Faster") }
 
   expect tab.is_disabled("Fewer diamonds") and tab.is_disabled("Faster")
+  tab.set_frame_rate(24)
   play(tab, 1, 10, 0)
   expect headline(tab) == "You found it" and detail(tab) == "1 diamond at 40 cm/s."
+}
+
+test "at 40 cm/s the swirl keeps time on a quick screen, and is held back on a slow one" {
+  set_time_limit(120s)
+  (frame_rate, title) = each((24, "Pick out 3 diamonds"), (10, "Keep your eyes on them"))
+  tab = open_game()
+  for _ in 0..7 { tab.click("Faster") }
+
+  tab.set_frame_rate(frame_rate)
+  tab.click("Drop the diamonds")
+  wait(Duration.from_ms(3450 + Film(10, 1).duration_ms() + 200))
+  expect headline(tab) == title
+  wait_for_the_stop(tab)
 }
 
 test "a stopped round stays stopped, and the next one starts from the drop" {

@@ -91,7 +91,7 @@ fn advance(elapsed_ms: u16) {
 
   var moving = @round else return
   before = moving.clock_ms
-  moving.advance(elapsed_ms)
+  moving.play_frame(elapsed_ms)
   for cue in cues_between(moving.level, moving.film, before, moving.clock_ms) { sound.play(cue) }
 
   @round = moving

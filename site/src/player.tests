@@ -22,7 +22,8 @@ pub SilentSpeaker is Speaker {
   fn play(self, _cue: Cue) {}
 }
 
-// Ten frames a second is the fewest at which the game keeps to real time.
+// Ten frames a second is the fewest at which the game keeps to real time, and then only up to
+// 16 cm/s.
 pub fn open_game() -> BrowserTab {
   tab = open_blank_tab()
   tab.resize(900, 600)

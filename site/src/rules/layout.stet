@@ -123,6 +123,16 @@ pub proof fn nearest_piece_is_the_same_piece(
   bounds_of_distance(theirs, was, 12 * mm)
 }
 
+// Any two pieces are more than 18 mm apart along one of the axes.
+pub proof fn pieces_are_solid(layout: Layout, a: Piece, b: Piece) {
+  require a != b
+
+  spec (one, other) = (layout.spots[a], layout.spots[b])
+  claim (one.x - other.x).abs() > 18 * mm or (one.y - other.y).abs() > 18 * mm
+
+  bounds_of_distance(one, other, 18 * mm)
+}
+
 // What the gaps along the two axes say about the distance between two spots.
 proof fn bounds_of_distance(a: Spot, b: Spot, gap: Size) {
   spec is_within = (a.x - b.x).abs() <= gap and (a.y - b.y).abs() <= gap

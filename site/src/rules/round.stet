@@ -3,6 +3,7 @@ import random
 import ./film { Film, Frame }
 import ./layout { Piece, are_apart, piece_count, separate_distance }
 import ./level { Level }
+import ./pace { followable_ms, keeps_identities }
 
 pub type Phase = dropping | swirling | picking | answered
 
@@ -73,11 +74,27 @@ spec fn is_same_deal(a: Round, b: Round) -> Bool {
   a.level == b.level and identical(a.diamonds, b.diamonds) and identical(a.film, b.film)
 }
 
-pub fn Round.advance(edit self, elapsed_ms: u16) {
+// This may leap, so the page has to use `play_frame` instead.
+internal fn Round.advance(edit self, elapsed_ms: u16) {
   claim is_same_deal(self, old self) and identical(@picks, old @picks)
   claim @film_ms() == min(old @film_ms() + elapsed_ms, @film.duration_ms())
 
   @clock_ms = u16(min(Int(@clock_ms) + elapsed_ms, drop_ms(@level) + @film.duration_ms()))
+}
+
+// Moves on to the screen's next frame, but never so far that two pieces could seem to swap.
+pub fn Round.play_frame(edit self, elapsed_ms: u16) {
+  claim keeps_identities(@film, old @film_ms(), @film_ms())
+  claim @film_ms() <= old @film_ms() + elapsed_ms and identical(@picks, old @picks)
+  claim if old @is_moving() and elapsed_ms > 0 { @film_ms() > old @film_ms() }
+
+  // It keeps to real time whenever that's safe.
+  spec due = old @film_ms() + elapsed_ms
+  claim if keeps_identities(@film, old @film_ms(), due) {
+    @film_ms() == min(due, @film.duration_ms())
+  }
+
+  @advance(followable_ms(@film, i32(@film_ms()), elapsed_ms))
 }
 
 pub fn Round.picks_left(self) -> Int { @level.diamonds - @picks.size }
