@@ -18,9 +18,11 @@ test "nothing can be picked until the tray has stopped" {
   expect headline(tab) == "Watch for the glint" and detail(tab) == "3 diamonds at 12 cm/s."
   wait(4s)
   expect headline(tab) == "Keep your eyes on them"
-  wait(8s)
-  expect tab.count(css(".piece")) == 0
-  wait(2s)
+
+  // The drop takes 3,450 ms, and this film 9,352. These are the screen's frames on either side.
+  wait(8700ms)
+  expect headline(tab) == "Keep your eyes on them" and tab.count(css(".piece, .slots")) == 0
+  wait(200ms)
   expect headline(tab) == "Pick out 3 diamonds" and tab.count(css(".piece")) == 16
 }
 

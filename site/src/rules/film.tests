@@ -63,3 +63,11 @@ test "the most crowded trays that are known settle in time too" {
   film = attempt(speed, random.new(seed)) else panic("the pieces were stuck")
   expect film.duration_ms() <= 11_000
 }
+
+// The buttons for picking are laid over a level tray.
+test "the tray tilts while it swirls, and is level at the start and the stop" {
+  film = Film(each(1, 10), each(1, 2, 3))
+  expect film.frames[0].tilt.length() == 0.0 and film.last_frame().tilt.length() == 0.0
+  expect film.frame_at(4000).tilt.length() > 0.9
+  expect film.frame_at(4000).tilt.dot(film.frame_at(5300).tilt) < -0.9
+}

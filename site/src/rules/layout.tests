@@ -5,8 +5,11 @@ fn scattered(seed: Int) -> Layout {
   Layout.scatter(edit rng)
 }
 
+// Any closer and the pieces would overlap, and any wider and they'd be off the tray.
+type Spacing = Int where 26 <= it <= 64
+
 // Four rows of four, with this many millimeters from each piece to the next.
-fn grid(spacing: Int) -> Layout {
+fn grid(spacing: Spacing) -> Layout {
   Layout {
     spots: List.filled_by(16, i => Spot {
       x: (i % 4 - 2) * spacing * mm,

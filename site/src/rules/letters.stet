@@ -11,6 +11,12 @@ pub data Lettered { key piece: Piece, letter: Text }
 
 // The pieces, from A to P.
 pub fn lettered(film: Film) -> List<Lettered> {
+  // No piece is left without a letter, and so without a way to pick it.
+  claim result.size == piece_count
+  claim every piece: Piece {
+    any named in result { named.piece == piece }
+  }
+
   spots = film.last_frame().layout.spots
   var pieces = List.filled_by(piece_count, index => Piece(index))
   pieces.sort_by(piece => ((spots[piece].y + tray_radius) / row_height, spots[piece].x))

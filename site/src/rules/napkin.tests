@@ -15,3 +15,16 @@ test "a napkin is clear of a piece only once it can't touch the piece's edge" {
   expect napkin.is_clear_of(Spot { x: 90 * mm })
   expect not napkin.is_clear_of(Spot { x: 89 * mm })
 }
+
+type Degrees = Int where 0 <= it < 360
+
+test "a napkin that's clear of a piece hides none of its edge" (turn: Degrees, bearing: Degrees) {
+  napkin = Napkin { middle: Spot {}, angle: F64(turn) * pi / 180.0 }
+  for distance in 0..=100 {
+    piece = Spot.nearest_to(polar(F64(distance), F64(bearing) * pi / 180.0))
+    if not napkin.is_clear_of(piece) { continue }
+    for step in 0..36 {
+      expect not napkin.hides(Spot.nearest_to(piece.in_mm() + polar(17.0, F64(step) * pi / 18.0)))
+    }
+  }
+}

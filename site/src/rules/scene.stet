@@ -5,9 +5,9 @@ import ./film { Film, frame_ms }
 import ./layout { Piece, piece_count }
 import ./level { Level }
 import ./napkin { Napkin }
-import ./places { place_at }
-import ./round { Round, Verdict, drop_ms }
-import ./spot { Vector }
+import ./places { Place, place_at }
+import ./round { Round, Verdict, drop_ms, tray_is_clear_for_picking }
+import ./spot { Spot, Vector }
 
 // Each of these runs from 0 to 1, and plain ice has them all at 0. `height` is how far a diamond
 // has yet to fall, and `glint` is the strength of its flash.
@@ -133,4 +133,22 @@ pub proof fn diamonds_look_like_ice(a: Round, b: Round) {
   require a.phase() is :swirling | :picking
   require identical(a.film, b.film), a.film_ms() == b.film_ms(), identical(a.picks, b.picks)
   claim identical(Scene.of_round(a), Scene.of_round(b))
+}
+
+// When the picks are asked for, the pieces are drawn at least 56 mm apart, and 90 mm from the
+// middle of any napkin. This has its own numbers and its own ruler, so that a slip in the code's
+// can't change it too.
+pub proof fn picking_scene_is_clear(round: Round, a: Piece, b: Piece) {
+  require round.phase() == :picking, a != b
+
+  spec (scene, spots) = (Scene.of_round(round), round.film.last_frame().layout.spots)
+  claim identical(scene.sprites[a].pose.position, Place.of(spots[a]).in_mm())
+  claim are_mm_apart(spots[a], spots[b], 56)
+  claim every napkin in scene.napkins { are_mm_apart(napkin.middle, spots[a], 90) }
+
+  tray_is_clear_for_picking(round, a, b)
+}
+
+spec fn are_mm_apart(a: Spot, b: Spot, distance: Int) -> Bool {
+  (a.x - b.x) * (a.x - b.x) + (a.y - b.y) * (a.y - b.y) >= 100 * distance * 100 * distance
 }

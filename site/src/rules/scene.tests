@@ -13,7 +13,7 @@ fn pieces_where(scene: Scene, is_wanted: fn(Sprite) -> Bool) -> List<Piece> {
 }
 
 test "the diamonds, and no others, lie in plain sight for a second, and glint once" {
-  var round = round_at(each(1, 3, 6), 0)
+  var round = round_at(each(1..=6), 0)
   diamonds = round.diamonds.keys().sorted()
   var ms_in_sight = 0, glints = 0, was_glinting = false
   while round.phase() == :dropping {
@@ -31,7 +31,8 @@ test "the diamonds, and no others, lie in plain sight for a second, and glint on
 }
 
 test "the diamonds have turned to ice before anything moves" {
-  round = round_at(3, 3449)
+  diamonds = each(1..=6)
+  round = round_at(diamonds, 2399 + 350 * diamonds)
   expect round.phase() == :dropping
   expect Scene.of_round(round) == Scene.of_ice(round.film, 0)
 }

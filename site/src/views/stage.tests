@@ -1,16 +1,17 @@
 // These read the canvas's own pixels, and compare them with the known round's film.
+import math { tau }
 import test_tabs { BrowserTab, becomes_true, css, wait }
 import ../dealer { Dealer }
 import ../player {
-  KnownDealer, button_for, color_at, open_game, play, thing_at, things_in, truth_of,
+  KnownDealer, button_for, color_at, headline, open_game, play, thing_at, things_in, truth_of,
   wait_for_the_stop,
 }
 import ../rules/encounters { encounters_in }
 import ../rules/film { Film, Frame }
-import ../rules/helpers { answered, stopped_round }
+import ../rules/helpers { answered, diamonds_of, stopped_round }
 import ../rules/layout { are_apart }
 import ../rules/round { Verdict }
-import ../rules/spot { Spot, Vector }
+import ../rules/spot { Spot, Vector, polar }
 
 with test_tabs, Dealer = KnownDealer {}
 
@@ -66,6 +67,40 @@ test "the diamonds show at the drop, are ice at the stop, and show again after t
   expect things_in(tab, round.film.last_frame()) == truth_of(round)
   tab.type("Time in the replay", "0")
   expect things_in(tab, round.film.frames[0]) == truth_of(round)
+}
+
+test "each diamond is seen to glint, and has frosted over before anything moves" {
+  set_time_limit(120s)
+  round = stopped_round(3)
+  start = round.film.frames[0]
+  tab = open_game()
+  tab.click("Drop the diamonds")
+
+  // The middle of the star is on the diamond's shoulder, and this is just beyond its edge.
+  for (pause, is_glinting) in [(1200ms, false), (300ms, true), (1s, false)] {
+    wait(pause)
+    for piece in diamonds_of(round) {
+      red = color_at(tab, start.layout.spots[piece], right: 10.0, down: -17.5).r
+      expect (red > 200) == is_glinting
+    }
+  }
+
+  wait(800ms)
+  expect headline(tab) == "Watch for the glint" and things_in(tab, start) == List.filled(16, "cube")
+}
+
+test "at the stop, no cloth is painted anywhere on the tray" {
+  set_time_limit(120s)
+  pieces = stopped_round(3).film.last_frame().layout.spots
+  tab = open_game()
+  tab.click("Drop the diamonds")
+  wait_for_the_stop(tab)
+
+  // A napkin is wider than the gaps between these, and would have to cross them to reach a piece.
+  rim = List.filled_by(48, step => Spot.nearest_to(polar(195.0, tau * F64(step) / 48.0)))
+  bare = rim.filter(spot => pieces.all(piece => are_apart(piece, spot, 2400)))
+  expect bare.size >= 36
+  for spot in bare { expect thing_at(tab, spot) == "tray" }
 }
 
 test "each button lies over its own piece, at any size of window" {
