@@ -6,6 +6,7 @@ import ./dealer { Dealer, RandomDealer }
 import ./game
 import ./keys
 import ./paint/picture { paint_scene }
+import ./progress
 import ./rules/scene { Scene }
 import ./sound
 import ./speaker { Speaker, WebAudioSpeaker }
@@ -23,6 +24,9 @@ claim before paint_scene(_, scene, _) {
     identical(scene, Scene.of_round(round))
   }
 }
+
+// The chart is wiped only after a yes.
+claim before progress.clear() { dialog.confirm returned true }
 
 view Page() {
   <main class="game dark" on.keydown={keys.press(event)}>

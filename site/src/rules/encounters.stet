@@ -16,12 +16,27 @@ fn squared_distance(film: Film, a: Piece, b: Piece, frame: Int) -> Int {
 }
 
 fn are_close(film: Film, a: Piece, b: Piece, frame: Int) -> Bool {
+  // The middles of two 34 mm pieces are then within 54 mm.
+  claim if 0 <= frame < film.frames.size {
+    result == (filmed_gap(film, a, b, frame) <= 5400 * 5400)
+  }
+
   squared_distance(film, a, b, frame) <= close_distance * close_distance
 }
 
+// The claims' own measure of the squared distance, which shares nothing with the code's.
+spec fn filmed_gap(film: Film, a: Piece, b: Piece, frame: Int) -> Int {
+  (one, other) = (film.frames[frame].layout.spots[a], film.frames[frame].layout.spots[b])
+  (one.x - other.x) * (one.x - other.x) + (one.y - other.y) * (one.y - other.y)
+}
+
+// Whether the two were close all through it, and never nearer than at the moment that it marks.
 spec fn did_happen(film: Film, it: Encounter) -> Bool {
-  it.first <= it.nearest <= it.last < film.frames.size
-    and every frame in it.first..=it.last { are_close(film, it.diamond, it.cube, frame) }
+  it.first <= it.nearest <= it.last < film.frames.size and every frame in it.first..=it.last {
+    are_close(film, it.diamond, it.cube, frame)
+      and filmed_gap(film, it.diamond, it.cube, it.nearest)
+        <= filmed_gap(film, it.diamond, it.cube, frame)
+  }
 }
 
 spec fn is_marked(encounters: [Encounter], diamond: Int, cube: Int, frame: Int) -> Bool {

@@ -24,11 +24,21 @@ pub fn Logbook.tally(self, level: Level) -> Tally {
 // A level is within the player's reach if at least half of their rounds at it were clean.
 pub fn Tally.is_within_reach(self) -> Bool { @clean > 0 and @clean >= @played - @clean }
 
+// The claims' own count, from the scores alone.
+spec fn usually_finds_all(scores: [Score], diamonds: Int, speed: Int) -> Bool {
+  played = scores.count(it => it.level.diamonds == diamonds and it.level.speed == speed)
+  clean = scores.count(it => {
+    it.level.diamonds == diamonds and it.level.speed == speed and it.found == diamonds
+  })
+
+  played > 0 and 2 * clean >= played
+}
+
 // The fastest speed that's within reach for this many diamonds.
 pub fn Logbook.limit(self, diamonds: DiamondCount) -> Speed? {
-  claim if result is some(speed) { @tally(Level { diamonds, speed }).is_within_reach() }
+  claim if result is some(speed) { usually_finds_all(@scores, diamonds, speed) }
   claim every speed: Speed {
-    if @tally(Level { diamonds, speed }).is_within_reach() { speed <= (result else 0) }
+    if usually_finds_all(@scores, diamonds, speed) { speed <= (result else 0) }
   }
 
   // Nobody is credited with a speed at which they've never found every diamond.

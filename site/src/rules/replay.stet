@@ -2,10 +2,10 @@
 import ./easing { ramp }
 import ./encounters { Encounter, encounters_in }
 import ./letters { letter_of }
-import ./layout { piece_count }
+import ./layout { Piece, piece_count }
 import ./level { cm_per_second }
 import ./round { Round }
-import ./scene { Pin, Scene, Track, flash, pose_at }
+import ./scene { Pin, Scene, Track, flash, is_plain_ice, pose_at, shows_film }
 
 // Playback slows down for this long on either side of an encounter's nearest moment.
 const slow_ms = 250
@@ -26,10 +26,16 @@ pub type Replay {
 }
   // There's no way to see the truth before answering.
   claim @round.phase() == :answered
+  claim every method {
+    identical(@round, old @round) and identical(@encounters, old @encounters)
+  }
 
 // A replay opens on the tray as the player left it.
 pub fn Replay.of(round: Round) -> Replay? {
   claim (result is none) == (round.phase() != :answered)
+  claim if result is some(replay) {
+    identical(replay.round, round) and identical(replay.encounters, encounters_in(round))
+  }
 
   if round.phase() != :answered { return none }
   Replay { round, encounters: encounters_in(round), playhead: F64(round.film.duration_ms()) }
@@ -64,6 +70,12 @@ fn Replay.rate(self) -> F64 {
 }
 
 pub fn Replay.scene(self) -> Scene {
+  // It's the round's own film, with a pin for each encounter, and no cube is shown as a diamond.
+  claim shows_film(result, @round.film, @time_ms()) and result.pins.size == @encounters.size
+  claim every piece: Piece {
+    is_plain_ice(result.sprites[piece]) or @round.shown_diamonds().has(piece)
+  }
+
   var scene = Scene.of_ice(@round.film, @time_ms())
   scene.are_napkins_sheer = @time_ms() > 0 and @time_ms() < @duration_ms()
   for piece in 0..piece_count {

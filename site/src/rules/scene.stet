@@ -56,7 +56,7 @@ pub spec fn shows_film(scene: Scene, film: Film, time: Int) -> Bool {
     }
 }
 
-spec fn is_plain_ice(sprite: Sprite) -> Bool { identical(sprite.look, Look {}) }
+pub spec fn is_plain_ice(sprite: Sprite) -> Bool { identical(sprite.look, Look {}) }
 
 spec fn has_no_replay_marks(scene: Scene) -> Bool {
   not scene.are_napkins_sheer and scene.tracks.is_empty() and scene.pins.is_empty()
