@@ -129,8 +129,6 @@ pub proof fn pieces_are_solid(layout: Layout, a: Piece, b: Piece) {
 
   spec (one, other) = (layout.spots[a], layout.spots[b])
   claim (one.x - other.x).abs() > 18 * mm or (one.y - other.y).abs() > 18 * mm
-
-  bounds_of_distance(one, other, 18 * mm)
 }
 
 // What the gaps along the two axes say about the distance between two spots.

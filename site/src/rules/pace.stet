@@ -90,14 +90,10 @@ proof fn near_beats_far(was: Place, own: Place, other: Place) {
   require is_within(was, own, 6 * mm), not is_within(was, other, 6 * mm * frame_ms)
   claim is_nearer(was, own, other)
 
-  bounds_of_square(own.x - was.x, 6 * mm)
-  bounds_of_square(own.y - was.y, 6 * mm)
-  bounds_of_square(other.x - was.x, 6 * mm * frame_ms)
-  bounds_of_square(other.y - was.y, 6 * mm * frame_ms)
+  square_is_bounded(own.x - was.x, 6 * mm)
+  square_is_bounded(own.y - was.y, 6 * mm)
 }
 
-proof fn bounds_of_square(number: Int, bound: Size) {
-  claim number * number >= 0
+proof fn square_is_bounded(number: Int, bound: Size) {
   claim if number.abs() <= bound { number * number <= bound * bound }
-  claim if number.abs() > bound { number * number > bound * bound }
 }

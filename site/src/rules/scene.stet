@@ -6,7 +6,7 @@ import ./layout { Piece, piece_count }
 import ./level { Level }
 import ./napkin { Napkin }
 import ./places { Place, place_at }
-import ./round { Round, Verdict, drop_ms, tray_is_clear_for_picking }
+import ./round { Round, Verdict, drop_ms }
 import ./spot { Spot, Vector }
 
 // Each of these runs from 0 to 1, and plain ice has them all at 0. `height` is how far a diamond
@@ -145,8 +145,6 @@ pub proof fn picking_scene_is_clear(round: Round, a: Piece, b: Piece) {
   claim identical(scene.sprites[a].pose.position, Place.of(spots[a]).in_mm())
   claim are_mm_apart(spots[a], spots[b], 56)
   claim every napkin in scene.napkins { are_mm_apart(napkin.middle, spots[a], 90) }
-
-  tray_is_clear_for_picking(round, a, b)
 }
 
 spec fn are_mm_apart(a: Spot, b: Spot, distance: Int) -> Bool {
