@@ -26,6 +26,7 @@ Enter starts a round or checks your picks, Escape stops a swirl, and R plays the
 - Your *limit* for a number of diamonds is the fastest speed at which you found them all in at least half of your rounds. One lucky round can set it, until more rounds at that speed outvote it.
 - Pieces are *separate* when their middles are 56 mm apart, which leaves more than 2 cm between them.
 - A round counts once it's answered. One that's stopped, reloaded, or hidden in another tab while it moves doesn't count.
+- On a slow screen, the swirl is held back wherever two pieces would otherwise seem to swap. At 24 frames a second or more, that costs under 1% of the speed in tests. At 40 cm/s a swirl takes about 5% longer at 20 frames a second, and nearly twice as long at 10. Below 10, every round is slowed. A slowed round still counts at the speed that you chose, so such a screen can flatter your limits.
 - Your rounds and the sound setting are kept in this browser, and nothing is sent anywhere.
 - If your device asks for less motion, the tray is still until you start a round.
 
@@ -35,26 +36,34 @@ A whole swirl is worked out first, as a *film*, by physics that's never told whi
 
 | Rule | What's proved | What's only tested |
 |-|-|-|
-| The number of diamonds never changes. | A round always has its level's number of diamonds. Playing, picking and answering leave the same pieces as diamonds. | That the canvas shows those pieces at the drop and in the replay. |
-| Pieces never exchange identities, even while hidden. | Every frame has the same 16 pieces on the tray. From one frame to the next, the piece that's nearest to where one was is that same piece. | That pieces are drawn where the film has them. |
-| Diamonds and ice move by the same rules. | The film depends only on the speed and the swirl's seed, and not on which pieces are diamonds or how many. | That every piece keeps within 5% of the stated speed, and that any piece is about as likely as another to be a diamond. |
-| Diamonds and ice look the same. | From the first movement to the answer, the scene that's handed to the painter is the same whichever pieces are diamonds. No replay exists before the answer. | The painting, and that the diamonds glint once and have frosted over before anything moves. |
-| No answer is asked for until every piece is uncovered and separate. | Picks are taken only on a frame in which all pieces are separate and out of each napkin's reach. That holds because filming goes on until a frame passes this check. | That such a frame comes, within three seconds of the swirl's end, and that a napkin's corners are within its reach. |
+| The number of diamonds never changes. | A round always has its level's number of diamonds, and nothing that's done to it changes which they are. No cube is shown as a diamond in its scenes, at the drop or in the replay. | That every diamond is shown at the drop and in the replay. |
+| Pieces never exchange identities, even while hidden. | Every frame of the film has the same 16 pieces on the tray. From one to the next, the piece that's nearest to where one was is that same piece. That also holds for each step that a round takes on the screen, however slow the screen is. A round's scene has every piece and napkin where the film has it. | That the page takes one step for each frame that it paints, and that the canvas matches the film at the drop, at each second of a swirl and at the stop. |
+| Diamonds and ice move by the same rules. | The film depends only on the speed and the swirl's seed, and not on which pieces are diamonds or how many. | That every piece in the film keeps within 5% of the stated speed, that any piece is about as likely as another to be a diamond, and that each round gets fresh seeds. |
+| Diamonds and ice look the same. | From the first movement to the answer, a round's scene is the same whichever pieces are diamonds, and the painter is handed no other. In that time no view, handler or sound can ask the round which they are. No replay exists before the answer. | That the diamonds glint once and have frosted over before anything moves. That the page doesn't remember them from the drop: one swirl is played with two sets of diamonds, and the words, markup, layout, sounds and a sample of pixels are compared. |
+| No answer is asked for until every piece is uncovered and separate. | Picks are taken only on the film's last frame. Its scene has the pieces at least 56 mm from each other, and 90 mm from the middle of any napkin. Every piece has a letter to pick it by. | That such a frame comes, within three seconds of the swirl's end. That a napkin can't touch a piece from 90 mm. That the question and the buttons don't appear sooner, and that each button lies over its piece. |
 
 These are proved too:
 
-- An answer has exactly one pick for each diamond, and it's final. The score is full exactly when every diamond was picked.
-- The replay's list covers every frame in which a lost diamond was within 2 cm of a wrongly picked cube, and no other. The moment, the gap and the napkin that it reports for each encounter are only tested.
-- A limit is the fastest speed that's within your reach, and you've found every diamond at it at least once. Counting "at least half", saving the rounds and drawing the chart are only tested.
+- A swirl is held back only when two pieces would otherwise seem to swap, and never stalls.
+- An answer has exactly one pick for each diamond, and it's final. The score is full exactly when every diamond was picked. The count in a lower score is only tested.
+- The replay's scene shows the round's own film. Its list covers every frame in which a lost diamond was within 2 cm of a wrongly picked cube, and no other, and each encounter marks the frame in which its pair was nearest. That one approach makes one encounter is only tested, as are the gap and the napkin that it reports.
+- A limit is the fastest speed at which you found every diamond in at least half of your rounds, and at least once. **Clear** acts only after a yes. Saving the rounds and drawing the chart are only tested.
 - After a miss, the suggested level is slower or has fewer diamonds, unless it's the easiest of all. After a full score it's faster or has more diamonds, unless it's at the top speed. That this finds a steady player's limits in 20 rounds is tested, on four such players.
 
-The proofs are about calls that return. The claims measure distance with the same small functions as the code, and those are only tested. Page tests play whole rounds by pointer and by keyboard, and read back the words, the chart and the canvas's pixels. They check which sounds are asked for, but nobody has listened to them.
+### Where the proofs stop
+
+- **They rest on three checks that run in every round.** Nothing is proved of the physics. A move that it proposes is dropped if it's a jump, or leads into another piece or off the tray. Filming goes on until a frame is clear. Each step on the screen is shortened until no piece is in doubt.
+- **They end at the scene,** which is measured on the tray. Converting its places to millimeters, turning the cubes, leaning the tray and all of the painting are outside them. The rule for steps on the screen doesn't cover the replay, which can be scrubbed, or the tray that idles between rounds.
+- **The diamonds are kept by round.stet.** Each of its methods that tells makes its callers prove that it's the time to ask. A new one would need the same `proved require`. Someone with the browser's debugger can still look.
+- **They're about calls that return,** and those about the page assume Stet's experimental model of pages.
+
+Page tests play whole rounds by pointer and by keyboard, and read back the words, the chart and the canvas's pixels. They check which sounds are asked for, but nobody has listened to them.
 
 ## The code
 
 It's all in site/src.
 
-- rules/ has no vars or views, and holds every claim. Start with layout.stet, film.stet and round.stet.
+- rules/ has no vars or views, and holds nearly every claim. Start with layout.stet, film.stet and round.stet. The claims about the whole page are in app.stet.
 - paint/ draws a scene on the 2D canvas.
 - game.stet, progress.stet, keys.stet and sound.stet hold the state, and views/ has the markup.
 
