@@ -62,6 +62,16 @@ test "rounds are charted once each, steer the next level, and outlast a reload" 
   expect tab.count(css("[data-tip^='3 diamonds at 16'] .missed")) == 1
 }
 
+test "a round that a slow screen held back is charted at the speed that was shown" {
+  set_time_limit(120s)
+  tab = open_game()
+  tab.click(cell("3 diamonds at 40 "))
+
+  // At ten frames a second, these pieces cover about 22 cm in a second.
+  play(tab, 3, 10, 0)
+  expect upshot_of(tab) == "You can follow 3 diamonds at 24 cm/s."
+}
+
 test "a cell of the chart chooses the level, for one round" {
   set_time_limit(120s)
   tab = open_game()
