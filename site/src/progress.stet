@@ -2,7 +2,7 @@
 import storage
 import ./rules/coach { advise }
 import ./rules/level { Level }
-import ./rules/logbook { Logbook, Score }
+import ./rules/logbook { Logbook, score_of }
 import ./rules/round { Round }
 
 live saved = storage.slot("logbook", Logbook {})
@@ -19,7 +19,7 @@ pub fn choose_level(level: Level) { @chosen_level = level }
 pub fn record(round: Round) {
   proved require round.phase() == :answered
 
-  score = Score { level: round.level, found: round.found_count() }
+  score = score_of(round)
   @saved.change(logbook => logbook.scores.push(score))
   @chosen_level = none
 }

@@ -1,9 +1,16 @@
 // The rounds that have been played, and the limits that they show.
 import json { Json }
 import ./level { DiamondCount, Level, Speed, most_diamonds, top_speed }
+import ./round { Round }
 
 pub data Score { level: Level, found: Int } where 0 <= found <= level.diamonds
 pub Score is Json
+
+pub fn score_of(round: Round) -> Score {
+  proved require round.phase() == :answered
+
+  Score { level: round.level, found: round.found_count() }
+}
 
 // A round is clean if every diamond was found.
 pub fn Score.is_clean(self) -> Bool { @found == @level.diamonds }
