@@ -26,7 +26,7 @@ Enter starts a round or checks your picks, Escape stops a swirl, and R plays the
 - Your *limit* for a number of diamonds is the fastest speed at which you found them all in at least half of your rounds. One lucky round can set it, until more rounds at that speed outvote it.
 - Pieces are *separate* when their middles are 56 mm apart, which leaves more than 2 cm between them.
 - A round counts once it's answered. One that's stopped, reloaded, or hidden in another tab while it moves doesn't count.
-- On a slow screen, the swirl is held back wherever two pieces would otherwise seem to swap. At 24 frames a second or more, that costs under 1% of the speed in tests. At 40 cm/s a swirl takes about 5% longer at 20 frames a second, and nearly twice as long at 10. Below 10, every round is slowed. A slowed round still counts at the speed that you chose, so such a screen can flatter your limits.
+- On a slow screen, the swirl is held back wherever two pieces would otherwise seem to swap. At 24 frames a second or more, that costs under 1% of the speed in tests. At 40 cm/s a swirl takes about 5% longer at 20 frames a second, and nearly twice as long at 10. Below 10, every round is slowed. A slowed round counts at the chart's speed that's nearest to its average on the screen, and its result says so. A freeze lowers that average too, and under 2 cm/s a round gets no mark. The next level is still suggested from the speed that was set.
 - Your rounds and the sound setting are kept in this browser, and nothing is sent anywhere.
 - If your device asks for less motion, the tray is still until you start a round.
 
@@ -44,10 +44,11 @@ A whole swirl is worked out first, as a *film*, by physics that's never told whi
 
 These are proved too:
 
-- A swirl is held back only when two pieces would otherwise seem to swap, and never stalls.
+- A swirl is held back only when two pieces would otherwise seem to swap, or when a frame comes more than 100 ms after the last. It never stalls.
+- All the time that a swirl loses at full speed is counted, and its score has the speed that's nearest to its average. That the page reports the true time between frames is only tested, against a ruler and a stopwatch on generated screens.
 - An answer has exactly one pick for each diamond, and it's final. The score is full exactly when every diamond was picked. The count in a lower score is only tested.
 - The replay's scene shows the round's own film. Its list covers every frame in which a lost diamond was within 2 cm of a wrongly picked cube, and no other, and each encounter marks the frame in which its pair was nearest. That one approach makes one encounter is only tested, as are the gap and the napkin that it reports.
-- A limit is the fastest speed at which you found every diamond in at least half of your rounds, and at least once. **Clear** acts only after a yes. Saving the rounds and drawing the chart are only tested.
+- A limit is the fastest speed, as it was shown, at which you found every diamond in at least half of your rounds, and at least once. **Clear** acts only after a yes. Saving the rounds and drawing the chart are only tested.
 - After a miss, the suggested level is slower or has fewer diamonds, unless it's the easiest of all. After a full score it's faster or has more diamonds, unless it's at the top speed. That this finds a steady player's limits in 20 rounds is tested, on four such players.
 
 ### Where the proofs stop

@@ -1,8 +1,5 @@
 // Counts the time from one of the screen's frames to the next.
 
-// After a longer gap than this, play goes on from where it was, and doesn't jump ahead.
-const longest_gap_ms = 100
-
 pub type FrameTimer { last_ms: Int? = none }
 
 pub fn FrameTimer.new() -> FrameTimer { FrameTimer {} }
@@ -12,10 +9,10 @@ pub fn FrameTimer.lap(edit self, frame_time: F64) -> u16 {
   now = frame_time.to_int_clamped(0, Int.max_value())
   gap = now - (@last_ms else now)
   @last_ms = now
-  u16(gap.clamp(0, longest_gap_ms))
+  u16(gap.clamp(0, u16.max_value()))
 }
 
-test "fractions of a millisecond aren't lost, and a long gap counts as a short one" {
+test "fractions of a millisecond aren't lost, and nor is a long gap" {
   var timer = FrameTimer()
-  expect [100.0, 116.7, 133.3, 150.0, 9000.0].map(time => timer.lap(time)) == [0, 16, 17, 17, 100]
+  expect [100.0, 116.7, 133.3, 150.0, 9000.0].map(time => timer.lap(time)) == [0, 16, 17, 17, 8850]
 }

@@ -5,6 +5,7 @@ import ./progress
 import ./rules/cues { cues_between }
 import ./rules/film { Film }
 import ./rules/layout { Piece }
+import ./rules/pace { without_leap }
 import ./rules/replay { Replay }
 import ./rules/round { Round }
 import ./rules/scene { Scene }
@@ -87,7 +88,7 @@ task play {
 }
 
 fn advance(elapsed_ms: u16) {
-  if edit @replay is some(replay) { return replay.advance(elapsed_ms) }
+  if edit @replay is some(replay) { return replay.advance(without_leap(elapsed_ms)) }
 
   var moving = @round else return
   before = moving.clock_ms
@@ -114,6 +115,6 @@ task idle {
   var timer = FrameTimer()
   loop {
     now = await Window.next_frame()
-    @showcase_ms += timer.lap(now)
+    @showcase_ms += without_leap(timer.lap(now))
   }
 }

@@ -7,6 +7,9 @@ pub const top_speed = 10
 pub type DiamondCount = Int where 1 <= it <= most_diamonds
 pub type Speed = Int where 1 <= it <= top_speed
 
+// A slow screen may show a round at less than the slowest speed that can be set.
+pub type ShownSpeed = Int where 0 <= it <= top_speed
+
 pub data Level { diamonds: DiamondCount, speed: Speed }
 pub Level is Json
 

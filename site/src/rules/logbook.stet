@@ -1,15 +1,31 @@
 // The rounds that have been played, and the limits that they show.
 import json { Json }
-import ./level { DiamondCount, Level, Speed, most_diamonds, top_speed }
+import ./level { DiamondCount, Level, ShownSpeed, Speed, most_diamonds, top_speed }
 import ./round { Round }
 
-pub data Score { level: Level, found: Int } where 0 <= found <= level.diamonds
+// `level` is the one that was set. If the screen couldn't keep up with it, `slowed_to` is the speed
+// that was shown.
+pub data Score { level: Level, found: Int, slowed_to: ShownSpeed? = none }
+  where 0 <= found <= level.diamonds
+
 pub Score is Json
 
 pub fn score_of(round: Round) -> Score {
   proved require round.phase() == :answered
+  claim result.level == round.level and result.found == round.found_count()
+  claim (result.slowed_to else round.level.speed) == round.speed_shown()
 
-  Score { level: round.level, found: round.found_count() }
+  shown = round.speed_shown()
+  Score {
+    level: round.level,
+    found: round.found_count(),
+    slowed_to: if shown < round.level.speed { shown } else { none },
+  }
+}
+
+// A round counts at the speed that was shown, whatever was set.
+fn Score.counts_at(self, level: Level) -> Bool {
+  @level.diamonds == level.diamonds and (@slowed_to else @level.speed) == level.speed
 }
 
 // A round is clean if every diamond was found.
@@ -23,8 +39,8 @@ pub data Tally { clean: Int, played: Int }
 
 pub fn Logbook.tally(self, level: Level) -> Tally {
   Tally {
-    clean: @scores.count(score => score.level == level and score.is_clean()),
-    played: @scores.count(score => score.level == level),
+    clean: @scores.count(score => score.counts_at(level) and score.is_clean()),
+    played: @scores.count(score => score.counts_at(level)),
   }
 }
 
@@ -33,12 +49,16 @@ pub fn Tally.is_within_reach(self) -> Bool { @clean > 0 and @clean >= @played - 
 
 // The claims' own count, from the scores alone.
 spec fn usually_finds_all(scores: [Score], diamonds: Int, speed: Int) -> Bool {
-  played = scores.count(it => it.level.diamonds == diamonds and it.level.speed == speed)
-  clean = scores.count(it => {
-    it.level.diamonds == diamonds and it.level.speed == speed and it.found == diamonds
-  })
-
+  played = scores.count(it => was_seen_at(it, diamonds, speed))
+  clean = scores.count(it => was_seen_at(it, diamonds, speed) and it.found == diamonds)
   played > 0 and 2 * clean >= played
+}
+
+spec fn was_seen_at(score: Score, diamonds: Int, speed: Int) -> Bool {
+  score.level.diamonds == diamonds and match score.slowed_to {
+    some(shown) => shown == speed
+    none => score.level.speed == speed
+  }
 }
 
 // The fastest speed that's within reach for this many diamonds.
@@ -51,7 +71,7 @@ pub fn Logbook.limit(self, diamonds: DiamondCount) -> Speed? {
   // Nobody is credited with a speed at which they've never found every diamond.
   claim if result is some(speed) {
     any score in @scores {
-      score.level == Level { diamonds, speed } and score.found == diamonds
+      was_seen_at(score, diamonds, speed) and score.found == diamonds
     }
   }
 

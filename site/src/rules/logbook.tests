@@ -16,3 +16,13 @@ test "a saved score that can't have happened is refused" {
   expect json.try_decode<Score>(`{"level":{"diamonds":2,"speed":3},"found":3}`) is none
   expect json.try_decode<Score>(`{"level":{"diamonds":2,"speed":11},"found":2}`) is none
 }
+
+test "a slowed round counts at the speed that was shown, and one that has no note of it as it was set" {
+  logbook = json.decode<Logbook>(
+    `{"scores":[{"level":{"diamonds":2,"speed":9},"found":2,"slowed_to":5},`
+      + `{"level":{"diamonds":3,"speed":9},"found":3},`
+      + `{"level":{"diamonds":4,"speed":1},"found":4,"slowed_to":0}]}`
+  )
+
+  expect logbook.limits() == [Level { diamonds: 2, speed: 5 }, Level { diamonds: 3, speed: 9 }]
+}

@@ -6,6 +6,11 @@ import ./layout { Piece, piece_count, pieces_are_solid }
 import ./places { Place, is_within, pieces_glide, place_at }
 import ./spot { mm }
 
+// After a longer gap than this, play goes on from where it was, and doesn't jump ahead.
+const longest_gap_ms = 100
+
+pub fn without_leap(elapsed_ms: u16) -> u16 { min(elapsed_ms, longest_gap_ms) }
+
 // Whether, for each piece, the one that's now nearest to where it was is that same piece.
 pub spec fn keeps_identities(film: Film, before: Int, now: Int) -> Bool {
   every own: Piece {

@@ -2,8 +2,9 @@
 import random
 import ./film { Film, Frame }
 import ./layout { Piece, are_apart, piece_count, separate_distance }
-import ./level { Level }
-import ./pace { followable_ms, keeps_identities }
+import ./level { Level, ShownSpeed }
+import ./pace { followable_ms, keeps_identities, without_leap }
+import ./thief { swirl_ms, windup_ms }
 
 pub type Phase = dropping | swirling | picking | answered
 
@@ -23,14 +24,17 @@ pub type Round {
   diamonds: Set<Piece>,
   pub readonly picks: Set<Piece> = Set<Piece>(),
   pub readonly clock_ms: u16 = 0,
+  // How much longer the swirl's stretch at full speed took on this screen than it does in the film.
+  late_ms: Size = 0,
   is_answered: Bool = false,
 }
   claim @diamonds.size == @level.diamonds
   claim @picks.size <= @level.diamonds
   claim if @is_answered { @picks.size == @level.diamonds }
   claim if not @picks.is_empty() { @clock_ms >= drop_ms(@level) + @film.duration_ms() }
-  // These two also hold for any method that's added later.
+  // These also hold for any method that's added later.
   claim every method { is_same_deal(self, old self) }
+  claim every method { @late_ms >= old @late_ms }
   claim every method {
     if old @is_answered { @is_answered and identical(@picks, old @picks) }
   }
@@ -41,7 +45,7 @@ pub fn drop_ms(level: Level) -> Int { 2400 + 350 * level.diamonds }
 pub fn Round.new(level: Level, seeds: Seeds) -> Round {
   // The pieces move in the same way whichever of them are diamonds, and however many.
   claim identical(result.film, Frozen.of(Film(level.speed, seeds.swirl)))
-  claim result.level == level and result.phase() == :dropping
+  claim result.level == level and result.phase() == :dropping and result.late_ms == 0
 
   var rng = random.new(seeds.diamonds), diamonds = Set<Piece>()
   while diamonds.size < level.diamonds { diamonds.add(rng.below(piece_count)) }
@@ -84,17 +88,39 @@ internal fn Round.advance(edit self, elapsed_ms: u16) {
 
 // Moves on to the screen's next frame, but never so far that two pieces could seem to swap.
 pub fn Round.play_frame(edit self, elapsed_ms: u16) {
+  spec due = old @film_ms() + min(elapsed_ms, 100)
   claim keeps_identities(@film, old @film_ms(), @film_ms())
-  claim @film_ms() <= old @film_ms() + elapsed_ms and identical(@picks, old @picks)
+  claim @film_ms() <= due and identical(@picks, old @picks)
   claim if old @is_moving() and elapsed_ms > 0 { @film_ms() > old @film_ms() }
 
   // It keeps to real time whenever that's safe.
-  spec due = old @film_ms() + elapsed_ms
   claim if keeps_identities(@film, old @film_ms(), due) {
     @film_ms() == min(due, @film.duration_ms())
   }
 
-  @advance(followable_ms(@film, i32(@film_ms()), elapsed_ms))
+  // At full speed, each millisecond that passes is either played or counted as late.
+  claim if 600 <= old @film_ms() < 8000 {
+    @film_ms() + @late_ms == old @film_ms() + old @late_ms + elapsed_ms
+  } else {
+    @late_ms == old @late_ms
+  }
+
+  before = @film_ms()
+  @advance(followable_ms(@film, i32(before), without_leap(elapsed_ms)))
+  if windup_ms <= before < swirl_ms { @late_ms += elapsed_ms - (@film_ms() - before) }
+}
+
+// The speed that's nearest to the one at which the swirl was seen. It's 0 if that was under half of
+// the slowest.
+pub fn Round.speed_shown(self) -> ShownSpeed {
+  // What should have taken 7.4 seconds took this long, and the answer is within half a step.
+  spec real_ms = 7400 + @late_ms
+  claim 2 * (result * real_ms - @level.speed * 7400).abs() <= real_ms
+  claim result <= @level.speed
+
+  filmed_ms = swirl_ms - windup_ms
+  taken_ms = filmed_ms + @late_ms
+  (2 * @level.speed * filmed_ms + taken_ms) / (2 * taken_ms)
 }
 
 pub fn Round.picks_left(self) -> Int { @level.diamonds - @picks.size }

@@ -6,6 +6,7 @@ import ./easing { blend, ramp }
 import ./napkin { Napkin }
 import ./spot { Spot, Vector, polar }
 
+pub const windup_ms = 600
 pub const swirl_ms = 8000
 pub const braking_ms = 1200
 
@@ -28,7 +29,7 @@ pub fn Thief.new(edit rng: Rng) -> Thief {
 pub fn braking(time: Int) -> F64 { ramp(time, swirl_ms, swirl_ms + braking_ms) }
 
 // How hard the tray is being worked, from 0 to 1.
-pub fn effort(time: Int) -> F64 { ramp(time, 0, 600) * (1.0 - braking(time)) }
+pub fn effort(time: Int) -> F64 { ramp(time, 0, windup_ms) * (1.0 - braking(time)) }
 
 fn cycle(time: Int, period: Int) -> F64 { tau * F64(time) / F64(period) }
 

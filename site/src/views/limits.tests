@@ -1,7 +1,7 @@
 import json
 import test_tabs { BrowserTab, css, role }
 import ../dealer { Dealer }
-import ../player { KnownDealer, chosen_level, open_game, play, wait_for_the_stop }
+import ../player { KnownDealer, chosen_level, detail, open_game, play, wait_for_the_stop }
 import ../rules/helpers { logbook_of }
 
 with test_tabs, Dealer = KnownDealer {}
@@ -70,6 +70,11 @@ test "a round that a slow screen held back is charted at the speed that was show
   // At ten frames a second, these pieces cover about 22 cm in a second.
   play(tab, 3, 10, 0)
   expect upshot_of(tab) == "You can follow 3 diamonds at 24 cm/s."
+  expect detail(tab)
+    == "This screen couldn't keep up with 40 cm/s, so the round counts as 3 diamonds at 24 cm/s."
+  tab.reload()
+  expect tab.count(css("[data-tip^='3 diamonds at 24'] .held")) == 1
+  expect tab.count(css(".cell path")) == 1
 }
 
 test "a cell of the chart chooses the level, for one round" {

@@ -1,11 +1,12 @@
 // What's happening in the round, and what to do next.
 import icons { Icon }
 import ../game
+import ../rules/level { Level, ShownSpeed, Speed }
 import ../rules/round { Round }
 import ./controls { StepButton }
 import ./next_round { NextRound }
 import ./review { Review }
-import ./words { diamonds_text, level_text }
+import ./words { diamonds_text, level_text, speed_text }
 
 pub view Panel() {
   live words = if game.round is some(round) { words_for(round) } else { welcome() }
@@ -55,14 +56,24 @@ fn words_for(round: Round) -> Words {
     :answered => outcome(round.found_count(), count)
   }
 
-  detail = if round.phase() == :picking {
-    picking_hint(round)
-  } else {
-    "{level_text(round.level)}."
+  detail = match round.phase() {
+    :dropping | :swirling => "{level_text(round.level)}."
+    :picking => picking_hint(round)
+    :answered => how_it_counts(round.level, round.speed_shown())
   }
 
   Words { title, detail }
 }
+
+fn how_it_counts(level: Level, shown: ShownSpeed) -> Text {
+  if shown == level.speed { return "{level_text(level)}." }
+  too_fast = "This screen couldn't keep up with {speed_text(level.speed)}"
+  speed = Speed.of(shown) else return "{too_fast}, so the round has no mark on your chart."
+  "{too_fast}, so the round counts as {level_text(Level { ..level, speed })}."
+}
+
+expect how_it_counts(Level { diamonds: 2, speed: 1 }, 0)
+  == "This screen couldn't keep up with 4 cm/s, so the round has no mark on your chart."
 
 fn picking_hint(round: Round) -> Text {
   if game.notice is some(:no_picks_left) {
