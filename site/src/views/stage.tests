@@ -207,3 +207,15 @@ test "an encounter's place has a dark pin, which lights up when it's chosen" {
   tab.click(css(".encounters li:last-child button"))
   expect color_at(tab, place).r > bare_tray.r + 40
 }
+
+test "when the browser won't save, the notice doesn't cover a piece in the next round" {
+  set_time_limit(120s)
+  tab = open_game()
+  tab.resize(900, 420)
+  tab.set_storage_full(true)
+  play(tab, 3, 3, 0)
+  tab.click("Next round")
+  wait_for_the_stop(tab)
+  notice = tab.bounding_box(css("body *", text: "Your changes couldn't be saved on this device."))
+  for piece in tab.bounding_boxes(css(".piece")) { expect not notice.overlaps(piece) }
+}
