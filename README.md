@@ -40,7 +40,7 @@ A whole swirl is worked out first, as a *film*, by physics that's never told whi
 | Pieces never exchange identities, even while hidden. | Every frame of the film has the same 16 pieces on the tray. From one to the next, the piece that's nearest to where one was is that same piece. That also holds for each step that a round takes on the screen, however slow the screen is. A round's scene has every piece and napkin where the film has it. | That the page takes one step for each frame that it paints, and that the canvas matches the film at the drop, at each second of a swirl and at the stop. |
 | Diamonds and ice move by the same rules. | The film depends only on the speed and the swirl's seed, and not on which pieces are diamonds or how many. | That every piece in the film keeps within 5% of the stated speed, that any piece is about as likely as another to be a diamond, and that each round gets fresh seeds. |
 | Diamonds and ice look the same. | From the first movement to the answer, a round's scene is the same whichever pieces are diamonds, and the painter is handed no other. In that time no view, handler or sound can ask the round which they are. No replay exists before the answer. | That the diamonds glint once and have frosted over before anything moves. That the page doesn't remember them from the drop: one swirl is played with two sets of diamonds, and the words, markup, layout, sounds and a sample of pixels are compared. |
-| No answer is asked for until every piece is uncovered and separate. | Picks are taken only on the film's last frame. Its scene has the pieces at least 56 mm from each other, and 90 mm from the middle of any napkin. Every piece has a letter to pick it by. | That such a frame comes, within three seconds of the swirl's end. That a napkin can't touch a piece from 90 mm. That the question and the buttons don't appear sooner, and that each button lies over its piece. |
+| No answer is asked for until every piece is uncovered and separate. | Picks are taken only on the film's last frame. Its scene has the pieces at least 56 mm from each other, and 90 mm from the middle of any napkin. Every piece has a letter to pick it by. | That such a frame comes, within three seconds of the swirl's end. That a napkin can't touch a piece from 90 mm. That the question and the buttons don't appear sooner, that each button lies over its piece, and that a notice of a failed save doesn't cover the tray. |
 
 These are proved too:
 
@@ -68,4 +68,4 @@ It's all in site/src.
 - paint/ draws a scene on the 2D canvas.
 - game.stet, progress.stet, keys.stet and sound.stet hold the state, and views/ has the markup.
 
-Of Stet's parts, the page uses the look, icons, dialog, tooltips and shortcuts. It leaves out toasts, since a notice belongs in the status line and shouldn't pop up beside a moving tray. It leaves out extra/data_table too, since the encounters are a short list of buttons in order of time, with nothing to sort or filter.
+Of Stet's parts, the page uses the look, icons, notices, dialog, tooltips and shortcuts. It leaves out toasts, since a notice belongs in the panel and shouldn't pop up beside a moving tray. It leaves out extra/data_table too, since the encounters are a short list of buttons in order of time, with nothing to sort or filter.

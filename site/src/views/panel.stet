@@ -1,5 +1,6 @@
 // What's happening in the round, and what to do next.
 import icons { Icon }
+import notices { Notices }
 import ../game
 import ../rules/level { Level, ShownSpeed, Speed }
 import ../rules/round { Round }
@@ -12,6 +13,9 @@ pub view Panel() {
   live words = if game.round is some(round) { words_for(round) } else { welcome() }
 
   <section id="panel" class="panel" aria-label="The round">
+    // Without these, Stet's own notices, such as that a save failed, would float over the tray.
+    <Notices class="notices"/>
+    <Notices status class="notices"/>
     <div role="status">
       <h2>{@words.title}</h2>
       <p>{@words.detail}</p>

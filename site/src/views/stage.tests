@@ -1,6 +1,6 @@
 // These read the canvas's own pixels, and compare them with the known round's film.
 import math { tau }
-import test_tabs { BrowserTab, becomes_true, css, wait }
+import test_tabs { BrowserTab, becomes_true, css, role, wait }
 import ../dealer { Dealer }
 import ../player {
   KnownDealer, button_for, color_at, headline, open_game, play, thing_at, things_in, truth_of,
@@ -211,11 +211,15 @@ test "an encounter's place has a dark pin, which lights up when it's chosen" {
 test "when the browser won't save, the notice doesn't cover a piece in the next round" {
   set_time_limit(120s)
   tab = open_game()
-  tab.resize(900, 420)
   tab.set_storage_full(true)
   play(tab, 3, 3, 0)
   tab.click("Next round")
   wait_for_the_stop(tab)
-  notice = tab.bounding_box(css("body *", text: "Your changes couldn't be saved on this device."))
-  for piece in tab.bounding_boxes(css(".piece")) { expect not notice.overlaps(piece) }
+  expect tab.has_text(role(:alert), "Your changes couldn't be saved on this device.")
+
+  // There's one window for each of the page's layouts.
+  for (width, height) in [(900, 420), (1400, 700), (360, 400)] {
+    tab.resize(width, height)
+    expect not tab.bounding_box(role(:alert)).overlaps(tab.bounding_box(css("#stage")))
+  }
 }
