@@ -29,3 +29,7 @@ test "following the advice finds a steady player's true limits within twenty rou
     expect (logbook.limit(diamonds) else 0) == limits[diamonds - 1]
   }
 }
+
+// A player who has set their own speeds, far apart, hasn't shown where their edge is.
+expect advice_after([(3, 2, 3), (3, 10, 0)]) == (3, 9, :slower)
+expect advice_after([(3, 2, 0), (3, 8, 3)]) == (3, 9, :faster)
