@@ -21,6 +21,15 @@ pub fn advise(logbook: Logbook) -> Advice {
       or result.level.speed == top_speed
   }
 
+  // Nobody is given more diamonds at a speed that's beyond any they've managed with fewer.
+  claim if logbook.scores.last() is some(last) and result.level.diamonds > last.level.diamonds {
+    any score in logbook.scores {
+      score.level.diamonds == last.level.diamonds
+        and score.found == score.level.diamonds
+        and score.level.speed >= result.level.speed
+    }
+  }
+
   last = logbook.scores.last()
     else return Advice { level: Level { diamonds: 3, speed: 3 }, reason: :first_round }
 
