@@ -49,7 +49,7 @@ These are proved too:
 - An answer has exactly one pick for each diamond, and it's final. The score is full exactly when every diamond was picked. The count in a lower score is only tested.
 - The replay's scene shows the round's own film. Its list covers every frame in which a lost diamond was within 2 cm of a wrongly picked cube, and no other, and each encounter marks the frame in which its pair was nearest. That one approach makes one encounter is only tested, as are the gap and the napkin that it reports.
 - A limit is the fastest speed, as it was shown, at which you found every diamond in at least half of your rounds, and at least once. **Clear** acts only after a yes. Saving the rounds and drawing the chart are only tested.
-- After a miss, the suggested level is slower or has fewer diamonds, unless it's the easiest of all. After a full score it's faster or has more diamonds, unless it's at the top speed. That this finds a steady player's limits in 20 rounds is tested, on four such players.
+- After a miss, the suggested level is slower or has fewer diamonds, unless it's the easiest of all. After a full score it's faster or has more diamonds, unless it's at the top speed. It never adds a diamond at a speed that's beyond any set speed at which you've found them all. That this finds a steady player's limits in 20 rounds is tested, on four such players.
 
 ### Where the proofs stop
 

@@ -47,10 +47,13 @@ pub fn advise(logbook: Logbook) -> Advice {
   move_on(logbook, last)
 }
 
-// Whether the last two rounds had as many diamonds, and just one of them was clean.
+// Whether the last two rounds had as many diamonds, at speeds no more than a step apart, and just
+// one of them was clean.
 fn has_just_turned(scores: [Score]) -> Bool {
   [.., before, last] = scores else return false
-  before.level.diamonds == last.level.diamonds and before.is_clean() != last.is_clean()
+  before.level.diamonds == last.level.diamonds
+    and (before.level.speed - last.level.speed).abs() <= 1
+    and before.is_clean() != last.is_clean()
 }
 
 fn move_on(logbook: Logbook, last: Score) -> Advice {
