@@ -47,3 +47,12 @@ test "no round starts behind the help, and the help can't cover a swirl" {
   tab.click("Drop the diamonds")
   expect tab.is_disabled("How to play")
 }
+
+test "a piece is picked by its letter as it's shown, in capitals" {
+  set_time_limit(120s)
+  tab = open_game()
+  tab.press("enter")
+  wait_for_the_stop(tab)
+  tab.press("shift+d")
+  expect tab.texts(css(".piece[aria-pressed=true]")) == ["D"]
+}
