@@ -48,11 +48,19 @@ test "no round starts behind the help, and the help can't cover a swirl" {
   expect tab.is_disabled("How to play")
 }
 
-test "a piece is picked by its letter as it's shown, in capitals" {
+test "every letter does the same with Shift as without" {
   set_time_limit(120s)
+  prefix = each("", "shift+")
   tab = open_game()
   tab.press("enter")
   wait_for_the_stop(tab)
-  tab.press("shift+d")
-  expect tab.texts(css(".piece[aria-pressed=true]")) == ["D"]
+  for letter in tab.texts(css(".piece")) {
+    tab.press("{prefix}{letter.lower_ascii()}")
+    expect tab.texts(css(".piece[aria-pressed=true]")) == [letter]
+    tab.click("Piece {letter}")
+  }
+
+  for key in ["d", "n", "p", "enter", "{prefix}r"] { tab.press(key) }
+
+  expect tab.is_visible("Pause")
 }
