@@ -24,6 +24,12 @@ fn letter_commands() -> List<Command<Action>> {
   })
 }
 
+// The tray and the help show their letters as capitals, so those have to work too.
+fn with_capitals(commands: List<Command<Action>>) -> List<Command<Action>> {
+  letters = commands.filter(command => command.keys.size == 1)
+  commands + letters.map(command => Command { ..command, keys: "shift+{command.keys}" })
+}
+
 pub fn press(event: KeyEvent) {
   // If Enter were allowed to repeat, it would check the picks and then skip the result.
   if event.repeat {
@@ -33,7 +39,8 @@ pub fn press(event: KeyEvent) {
 
   // A control that has the focus keeps Enter for itself.
   if event.key == "Enter" and not event.target_is_self { return }
-  if @listener.press(event, fixed_commands + letter_commands()) is some(wanted) { run(wanted) }
+  commands = with_capitals(fixed_commands + letter_commands())
+  if @listener.press(event, commands) is some(wanted) { run(wanted) }
 }
 
 fn run(wanted: Action) {
