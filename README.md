@@ -39,7 +39,7 @@ A whole swirl is worked out first, as a *film*, by physics that's never told whi
 | The number of diamonds never changes. | A round always has its level's number of diamonds, and nothing that's done to it changes which they are. No cube is shown as a diamond in its scenes, at the drop or in the replay. | That every diamond is shown at the drop and in the replay. |
 | Pieces never exchange identities, even while hidden. | Every frame of the film has the same 16 pieces on the tray. From one to the next, the piece that's nearest to where one was is that same piece. That also holds for each step that a round takes on the screen, however slow the screen is. A round's scene has every piece and napkin where the film has it. | That the page takes one step for each frame that it paints, and that the canvas matches the film at the drop, at each second of a swirl and at the stop. |
 | Diamonds and ice move by the same rules. | The film depends only on the speed and the swirl's seed, and not on which pieces are diamonds or how many. | That every piece in the film keeps within 5% of the stated speed, that any piece is about as likely as another to be a diamond, and that each round gets fresh seeds. |
-| Diamonds and ice look the same. | From the first movement to the answer, a round's scene is the same whichever pieces are diamonds, and the painter is handed no other. In that time no view, handler or sound can ask the round which they are. No replay exists before the answer. | That the diamonds glint once and have frosted over before anything moves. That the page doesn't remember them from the drop: one swirl is played with two sets of diamonds, and the words, markup, layout, sounds and a sample of pixels are compared. |
+| Diamonds and ice look the same. | From the first movement to the answer, a round's scene is the same whichever pieces are diamonds, and the painter is handed no other. In that time no view, handler or sound can ask the round which they are, and only starting and checking a round can deal or answer one. No replay exists before the answer. | That the diamonds glint once and have frosted over before anything moves. That the page doesn't remember them from the drop: one swirl is played with two sets of diamonds, and the words, markup, layout, sounds and a sample of pixels are compared. |
 | No answer is asked for until every piece is uncovered and separate. | Picks are taken only on the film's last frame. Its scene has the pieces at least 56 mm from each other, and 90 mm from the middle of any napkin. Every piece has a letter to pick it by. | That such a frame comes, within three seconds of the swirl's end. That a napkin can't touch a piece from 90 mm. That the question and the buttons don't appear sooner, that each button lies over its piece, and that a notice of a failed save doesn't cover the tray. |
 
 These are proved too:
@@ -55,7 +55,7 @@ These are proved too:
 
 - **They rest on three checks that run in every round.** Nothing is proved of the physics. A move that it proposes is dropped if it's a jump, or leads into another piece or off the tray. Filming goes on until a frame is clear. Each step on the screen is shortened until no piece is in doubt.
 - **They end at the scene,** which is measured on the tray. Converting its places to millimeters, turning the cubes, leaning the tray and all of the painting are outside them. The rule for steps on the screen doesn't cover the replay, which can be scrubbed, or the tray that idles between rounds.
-- **The diamonds are kept by round.stet.** Each of its methods that tells makes its callers prove that it's the time to ask. A new one would need the same `proved require`. Someone with the browser's debugger can still look.
+- **The diamonds are kept by round.stet.** Each of its methods that tells makes its callers prove that it's the time to ask. A new one would need the same `proved require`. The two functions that start and check a round, in game.stet, are trusted not to pass on what they could learn. Someone with the browser's debugger can still look.
 - **They're about calls that return,** and those about the page assume Stet's experimental model of pages.
 
 Page tests play whole rounds by pointer and by keyboard, and read back the words, the chart and the canvas's pixels. They check which sounds are asked for, but nobody has listened to them.

@@ -7,6 +7,7 @@ import ./game
 import ./keys
 import ./paint/picture { paint_scene }
 import ./progress
+import ./rules/round { Round }
 import ./rules/scene { Scene }
 import ./sound
 import ./speaker { Speaker, WebAudioSpeaker }
@@ -24,6 +25,10 @@ claim before paint_scene(_, scene, _) {
     identical(scene, Scene.of_round(round))
   }
 }
+
+// Nor can the page find the diamonds by answering a copy of the round, or by dealing it again.
+claim never uses Round.answer except [game.answer]
+claim never uses Round.new except [game.start]
 
 // The chart is wiped only after a yes.
 claim before progress.clear() { dialog.confirm returned true }
