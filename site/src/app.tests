@@ -78,6 +78,20 @@ test "at 40 cm/s the swirl keeps time on a quick screen, and is held back on a s
   wait_for_the_stop(tab)
 }
 
+test "a screen that's too slow for any swirl shows it at half speed, and the result says so" {
+  set_time_limit(120s)
+  tab = open_game()
+  tab.click("Faster")
+  tab.set_frame_rate(5)
+  tab.click("Drop the diamonds")
+  wait(15s)
+  wait_for_the_stop(tab)
+  for key in ["a", "b", "c", "enter"] { tab.press(key) }
+
+  expect detail(tab)
+    == "This screen couldn't keep up with 16 cm/s, so the round counts as 3 diamonds at 8 cm/s."
+}
+
 test "a stopped round stays stopped, and the next one starts from the drop" {
   set_time_limit(120s)
   tab = open_game()
