@@ -1,5 +1,5 @@
 // Suggests the next round. It raises or lowers the speed until it has found the edge for one number
-// of diamonds, and then moves on to the next number, so that a dozen rounds or so fill the chart.
+// of diamonds, and then moves on to the next number, so that twenty rounds or so fill the chart.
 import ./level { DiamondCount, Level, Speed, most_diamonds, top_speed }
 import ./logbook { Logbook, Score }
 

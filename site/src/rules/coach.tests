@@ -30,6 +30,22 @@ test "following the advice finds a steady player's true limits within twenty rou
   }
 }
 
+type Edge = Int where 0 <= it <= 10
+
+test "following the advice finds any steady player's limits within 31 rounds" (edges: [Edge; 6]) {
+  limits = edges.list().sorted().reversed()
+  var logbook = Logbook {}
+  for _ in 0..31 {
+    level = advise(logbook).level
+    is_clean = level.speed <= limits[level.diamonds - 1]
+    logbook.scores.push(Score { level, found: if is_clean { level.diamonds } else { 0 } })
+  }
+
+  for diamonds in 1..=6 {
+    expect (logbook.limit(diamonds) else 0) == limits[diamonds - 1]
+  }
+}
+
 // A player who has set their own speeds, far apart, hasn't shown where their edge is.
 expect advice_after([(3, 2, 3), (3, 10, 0)]) == (3, 9, :slower)
 expect advice_after([(3, 2, 0), (3, 8, 3)]) == (3, 9, :faster)

@@ -17,6 +17,17 @@ test "every piece slides at the speed that the player is told, and never sticks"
   }
 }
 
+test "in any swirl, the pieces average the speed that the player is told" (
+  speed: Speed,
+  seed: Int,
+) {
+  set_time_limit(120s)
+  film = Film(speed, seed)
+  steps = List.filled_by(875 * piece_count, i => step_length(film, i / 875, 126 + i % 875))
+  measured = steps.sum() / F64(piece_count) / 10.0 / 7.0
+  expect measured.is_near(F64(4 * speed), 0.02 * F64(4 * speed))
+}
+
 test "the first attempt settles within three seconds of the swirl's end" (speed: Speed, seed: Int) {
   set_time_limit(120s)
   film = attempt(speed, random.new(seed)) else panic("the pieces were stuck")
