@@ -30,6 +30,14 @@ Enter starts a round or checks your picks, Escape stops a swirl, and R plays the
 - Your rounds and the sound setting are kept in this browser, and nothing is sent anywhere.
 - If your device asks for less motion, the tray is still until you start a round.
 
+## Questions for the owner
+
+- **Should a replay be held back on a slow screen, as a swirl is?** It isn't. At 40 cm/s and 20 frames a second or fewer, two pieces can seem to swap in it. Every diamond and every pick carries its letter there, so only the other cubes can be mixed up.
+- **Should one round be enough to set a limit?** It is, and a blind guess finds a single diamond one time in 16. Asking for two full scores would make the chart surer, and about twice as slow to fill.
+- **Should a stopped round count as a miss?** It doesn't, so a player who stops whenever they lose track will chart only their successes.
+- **Should a replay with many encounters show fewer pins?** It shows them all. Missing all 6 diamonds at 40 cm/s can give over 100, which crowd the tray and keep most of the replay in slow motion.
+- **Should the page say when the saved rounds can't be read?** If they've been damaged, it shows an empty chart without a word. The next save copies the old text to the key `logbook.unread`.
+
 ## The rules, and how they're kept
 
 A whole swirl is worked out first, as a *film*, by physics that's never told which pieces are diamonds. The round and the replay both play that film.
@@ -38,7 +46,7 @@ A whole swirl is worked out first, as a *film*, by physics that's never told whi
 |-|-|-|
 | The number of diamonds never changes. | A round always has its level's number of diamonds, and nothing that's done to it changes which they are. No cube is shown as a diamond in its scenes, at the drop or in the replay. | That every diamond is shown at the drop and in the replay. |
 | Pieces never exchange identities, even while hidden. | Every frame of the film has the same 16 pieces on the tray. From one to the next, the piece that's nearest to where one was is that same piece. That also holds for each step that a round takes on the screen, however slow the screen is. A round's scene has every piece and napkin where the film has it. | That the page takes one step for each frame that it paints, and that the canvas matches the film at the drop, at each second of a swirl and at the stop. |
-| Diamonds and ice move by the same rules. | The film depends only on the speed and the swirl's seed, and not on which pieces are diamonds or how many. | That every piece in the film keeps within 5% of the stated speed, that any piece is about as likely as another to be a diamond, and that each round gets fresh seeds. |
+| Diamonds and ice move by the same rules. | The film depends only on the speed and the swirl's seed, and not on which pieces are diamonds or how many. | That the pieces together average within 2% of the stated speed, from the first second to the eighth. One piece's average is within 5% on twelve fixed swirls, but at 4 cm/s it can be 9% off. That any piece is about as likely as another to be a diamond, and that each round gets fresh seeds. |
 | Diamonds and ice look the same. | From the first movement to the answer, a round's scene is the same whichever pieces are diamonds, and the painter is handed no other. In that time no view, handler or sound can ask the round which they are, and only starting and checking a round can deal or answer one. No replay exists before the answer. | That the diamonds glint once and have frosted over before anything moves. That the page doesn't remember them from the drop: one swirl is played with two sets of diamonds, and the words, markup, layout, sounds and a sample of pixels are compared. |
 | No answer is asked for until every piece is uncovered and separate. | Picks are taken only on the film's last frame. Its scene has the pieces at least 56 mm from each other, and 90 mm from the middle of any napkin. Every piece has a letter to pick it by. | That such a frame comes, within three seconds of the swirl's end. That a napkin can't touch a piece from 90 mm. That the question and the buttons don't appear sooner, that each button lies over its piece, and that a notice of a failed save doesn't cover the tray. |
 
@@ -49,7 +57,7 @@ These are proved too:
 - An answer has exactly one pick for each diamond, and it's final. The score is full exactly when every diamond was picked. The count in a lower score is only tested.
 - The replay's scene shows the round's own film. Its list covers every frame in which a lost diamond was within 2 cm of a wrongly picked cube, and no other, and each encounter marks the frame in which its pair was nearest. That one approach makes one encounter is only tested, as are the gap and the napkin that it reports.
 - A limit is the fastest speed, as it was shown, at which you found every diamond in at least half of your rounds, and at least once. **Clear** acts only after a yes. Saving the rounds and drawing the chart are only tested.
-- After a miss, the suggested level is slower or has fewer diamonds, unless it's the easiest of all. After a full score it's faster or has more diamonds, unless it's at the top speed. It never adds a diamond at a speed that's beyond any set speed at which you've found them all. That this finds a steady player's limits in 20 rounds is tested, on four such players.
+- After a miss, the suggested level is slower or has fewer diamonds, unless it's the easiest of all. After a full score it's faster or has more diamonds, unless it's at the top speed. It adds a diamond only at a speed that you've matched or beaten with the last round's number, going by the speeds that were set. That this finds a steady player's limits within 31 rounds is only tested.
 
 ### Where the proofs stop
 
