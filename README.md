@@ -2,7 +2,7 @@
 
 A game of divided attention. A thief drops a few diamonds into a tray of ice, where they glint once and frost over. The tray swirls, the pieces bump and slide beneath napkins, and when it stops you pick out the jewels. How many can you follow, and how fast?
 
-It's a web page written in Stet, whose pages are experimental. It has been tried only in Chromium.
+It's a web page written in Stet, whose pages are experimental. It has been tried only in Chromium, so Safari is untried.
 
     stet run --watch    # serves it at http://127.0.0.1:8080, and needs Node 22.15 or later
     stet test           # runs the tests, of which the page's need Chromium
@@ -21,22 +21,26 @@ The game suggests each level. It changes the speed until it finds your edge, and
 
 Enter starts a round or checks your picks, Escape stops a swirl, and R plays the replay.
 
+### Reading a replay
+
+- If you lost two or more diamonds, you can **follow** one of them, or **All**. Press its button or type its letter, and type the letter again to go back to All.
+- The followed diamond stands out on the tray. The list, the timeline's ticks, the pins and the slow motion then have only its encounters, with the numbers that they have under All. Every diamond and pick keeps its ring and letter.
+- A replay opens on All, unless it has more than 12 encounters and two or more lost diamonds. Then it opens on the alphabetically first of those that has an encounter.
+- The **Slow motion** switch starts on, and stays as you set it until the page is reloaded.
+- Neither control moves the replay's time, or starts or stops it.
+- As the replay plays, the list scrolls to the last row whose time has come. The page and the focus stay where they are.
+
 ## Choices that the brief left open
 
-- Your *limit* for a number of diamonds is the fastest speed at which you found them all in at least half of your rounds. One lucky round can set it, until more rounds at that speed outvote it.
+- Your *limit* for a number of diamonds is the fastest speed at which you found them all in at least half of your rounds. One full score can set it, until more rounds at that speed outvote it, though a blind guess finds a single diamond one time in 16.
 - Pieces are *separate* when their middles are 56 mm apart, which leaves more than 2 cm between them.
-- A round counts once it's answered. One that's stopped, reloaded, or hidden in another tab while it moves doesn't count.
+- A round counts once it's answered. One that's stopped, reloaded, or hidden in another tab while it moves doesn't count, so a player who stops whenever they lose track will chart only their successes.
 - On a slow screen, the swirl is held back wherever two pieces would otherwise seem to swap. At 24 frames a second or more, that costs under 1% of the speed in tests. At 40 cm/s a swirl takes about 5% longer at 20 frames a second, and nearly twice as long at 10. Below 10, every round is slowed. A slowed round counts at the chart's speed that's nearest to its average on the screen, and its result says so. A freeze lowers that average too, and under 2 cm/s a round gets no mark. The next level is still suggested from the speed that was set.
+- A replay isn't held back on a slow screen. At 40 cm/s and 20 frames a second or fewer, two pieces can seem to swap in it. Every diamond and every pick carries its letter there, so only the other cubes can be mixed up.
 - Your rounds and the sound setting are kept in this browser, and nothing is sent anywhere.
+- If the saved rounds can't be read, the chart starts afresh, and the panel says so until a new round is saved. That save copies the old text to the key `logbook.unread`.
+- With sound on, the audio is started or woken within the click or key press that starts a round, or that turns sound on. Safari is said to need that, but it's untried.
 - If your device asks for less motion, the tray is still until you start a round.
-
-## Questions for the owner
-
-- **Should a replay be held back on a slow screen, as a swirl is?** It isn't. At 40 cm/s and 20 frames a second or fewer, two pieces can seem to swap in it. Every diamond and every pick carries its letter there, so only the other cubes can be mixed up.
-- **Should one round be enough to set a limit?** It is, and a blind guess finds a single diamond one time in 16. Asking for two full scores would make the chart surer, and about twice as slow to fill.
-- **Should a stopped round count as a miss?** It doesn't, so a player who stops whenever they lose track will chart only their successes.
-- **Should a replay with many encounters show fewer pins?** It shows them all. Missing all 6 diamonds at 40 cm/s can give over 100, which crowd the tray and keep most of the replay in slow motion.
-- **Should the page say when the saved rounds can't be read?** If they've been damaged, it shows an empty chart without a word. The next save copies the old text to the key `logbook.unread`.
 
 ## The rules, and how they're kept
 
