@@ -73,3 +73,12 @@ pub fn play(tab: BrowserTab, diamonds: Int, speed: Int, mistakes: Int) {
 
   tab.click("Check my picks")
 }
+
+// Plays the round that's on offer, and picks the pieces that end up with these letters.
+pub fn play_picking(tab: BrowserTab, letters: Str) {
+  tab.click(css(".panel button.primary"))
+  wait_for_the_stop(tab)
+  for letter in letters.words() { tab.click("Piece {letter}") }
+
+  tab.click("Check my picks")
+}

@@ -1,7 +1,7 @@
 // In the known round of three diamonds at 12 cm/s, the diamonds end up as D, N and P.
 import test_tabs { BrowserTab, css, wait }
 import ../dealer { Dealer }
-import ../player { KnownDealer, headline, open_game, play }
+import ../player { KnownDealer, headline, open_game, play, play_picking }
 
 with test_tabs, Dealer = KnownDealer {}
 
@@ -57,4 +57,19 @@ test "the replay plays, pauses and scrubs, and a new round puts an end to it" {
   tab.click("Replay")
   tab.click("Next round")
   expect headline(tab) == "Watch for the glint" and not tab.is_visible("Pause")
+}
+
+test "a replay goes on from where it was when its tab was hidden" {
+  set_time_limit(120s)
+  tab = open_game()
+  play_picking(tab, "B M P")
+  tab.click("Replay")
+  wait(1s)
+  tab.hide()
+  wait(30s)
+  tab.show()
+  wait(200ms)
+  expect "0.9 s" <= time_shown(tab) <= "1.2 s" and tab.is_visible("Pause")
+  wait(1s)
+  expect "1.3 s" <= time_shown(tab) <= "2.2 s"
 }

@@ -1,15 +1,17 @@
 // These read the canvas's own pixels, and compare them with the known round's film.
 import math { tau }
 import test_tabs { BrowserTab, becomes_true, css, role, wait }
+import vectors { vec2 }
 import ../dealer { Dealer }
 import ../player {
-  KnownDealer, button_for, color_at, headline, open_game, play, thing_at, things_in, truth_of,
-  wait_for_the_stop,
+  KnownDealer, button_for, color_at, headline, open_game, play, play_picking, thing_at, things_in,
+  truth_of, wait_for_the_stop,
 }
 import ../rules/encounters { encounters_in }
 import ../rules/film { Film, Frame }
 import ../rules/helpers { answered, diamonds_of, stopped_round }
-import ../rules/layout { are_apart }
+import ../rules/layout { Piece, are_apart }
+import ../rules/letters { lettered }
 import ../rules/round { Verdict }
 import ../rules/spot { Spot, Vector, polar }
 
@@ -222,4 +224,76 @@ test "when the browser won't save, the notice doesn't cover a piece in the next 
     tab.resize(width, height)
     expect not tab.bounding_box(role(:alert)).overlaps(tab.bounding_box(css("#stage")))
   }
+}
+
+fn piece_lettered(film: Film, letter: Str) -> Piece {
+  named = lettered(film).first_where(it => it.letter == letter) else panic("it's from A to P")
+  named.piece
+}
+
+// How many dark strokes are crossed in going 14 mm this way, with this point in the middle.
+fn strokes_through(tab: BrowserTab, point: Vector, way: Vector) -> Int {
+  var strokes = 0, was_dark = false
+  for step in -14..=14 {
+    is_dark = color_at(tab, Spot.nearest_to(point + way * (0.5 * F64(step)))).r < 60
+    if is_dark and not was_dark { strokes += 1 }
+    was_dark = is_dark
+  }
+
+  strokes
+}
+
+// Tells five capitals apart by their strokes: down the middle, across it, and across the foot.
+table capital_with(down: Int, across: Int, foot: Int) -> Str {
+  3 | _     | 2 => "B"
+  2 | 2     | 2 => "D"
+  2 | _     | 1 => "P"
+  1 | 4     | _ => "M"
+  1 | 2..=3 | 2 => "N"
+  _ | _     | _ => "no letter"
+}
+
+// Reads the badge that's below a piece and to its left.
+fn letter_on(tab: BrowserTab, frame: Frame, piece: Piece) -> Text {
+  spot = frame.layout.spots[piece]
+  middle = as_seen(Spot { x: spot.x - 1700, y: spot.y + 1700 }, frame.tilt).in_mm()
+  capital_with(
+    strokes_through(tab, middle, vec2(0.0, 1.0)),
+    strokes_through(tab, middle + vec2(0.0, -1.0), vec2(1.0, 0.0)),
+    strokes_through(tab, middle + vec2(0.0, 1.6), vec2(1.0, 0.0)),
+  )
+}
+
+// Picks B, M and P, and goes to the moment at which D bumps M beneath a napkin. Returns its frame.
+fn go_to_fourth_encounter(tab: BrowserTab) -> Frame {
+  round = answered(stopped_round(3), 2)
+  play_picking(tab, "B M P")
+  wait(2s)
+  tab.click(css(".encounters li:nth-child(4) button"))
+  round.film.frames[encounters_in(round)[3].nearest]
+}
+
+test "in the replay, every diamond and pick carries its own letter" {
+  set_time_limit(120s)
+  film = stopped_round(3).film
+  tab = open_game()
+  frame = go_to_fourth_encounter(tab)
+  tab.resize(900, 600, pixel_ratio: 2.0)
+  for letter in ["D", "N", "P", "B", "M"] {
+    expect letter_on(tab, frame, piece_lettered(film, letter)) == letter
+  }
+}
+
+test "in the replay, a cube can be seen through the napkin that covers it" {
+  set_time_limit(120s)
+  tab = open_game()
+  frame = go_to_fourth_encounter(tab)
+  spot = frame.layout.spots[piece_lettered(stopped_round(3).film, "M")]
+  expect frame.napkins[0].hides(spot)
+
+  // Ice is blue and linen is cream, and the napkin is still there to lighten the bare tray.
+  cube = color_at(tab, as_seen(spot, frame.tilt), right: 1.0, down: 3.0)
+  cloth = color_at(tab, as_seen(frame.napkins[0].middle, frame.tilt))
+  expect cube.b > cube.r + 30 and cube.b > cloth.b + 60
+  expect 60 < cloth.r < 130
 }
