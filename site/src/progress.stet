@@ -11,6 +11,7 @@ live saved = storage.slot("logbook", Logbook {})
 var chosen_level: Level? = none
 
 pub live logbook = @saved.value
+pub live is_unreadable = @saved.is_unreadable
 pub live advice = advise(@logbook)
 pub live next_level = @chosen_level else @advice.level
 

@@ -2,7 +2,7 @@
 h2 { margin: 0 0 0.2rem; font-size: 1.55rem; font-weight: 400; }
 p { margin: 0; color: var(--soft); }
 
-.panel > :global(.notices) { color: var(--wrong); }
+.panel > :global(.notices), .unreadable { color: var(--wrong); }
 .panel > :global(button) { min-height: 2.75rem; font-size: 1rem; }
 
 .slots { display: flex; gap: 0.5rem; }

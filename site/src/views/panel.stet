@@ -2,6 +2,7 @@
 import icons { Icon }
 import notices { Notices }
 import ../game
+import ../progress
 import ../rules/level { Level, ShownSpeed, Speed }
 import ../rules/round { Round }
 import ./controls { StepButton }
@@ -16,6 +17,9 @@ pub view Panel() {
     // Without these, Stet's own notices, such as that a save failed, would float over the tray.
     <Notices class="notices"/>
     <Notices status class="notices"/>
+    if progress.is_unreadable {
+      <p class="unreadable">"Your saved rounds couldn't be read, so the chart starts afresh."</p>
+    }
     <div role="status">
       <h2>{@words.title}</h2>
       <p>{@words.detail}</p>
