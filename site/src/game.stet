@@ -39,6 +39,7 @@ fn put_on_tray(take next: Round?) {
 }
 
 pub fn start() {
+  sound.wake()
   put_on_tray(Round(progress.next_level, Dealer.seeds()))
 
   // On a small screen, the button may have been below the tray or the instructions.

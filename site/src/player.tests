@@ -19,6 +19,7 @@ pub KnownDealer is Dealer {
 pub data SilentSpeaker {}
 
 pub SilentSpeaker is Speaker {
+  fn wake(self) {}
   fn play(self, _cue: Cue) {}
 }
 

@@ -6,11 +6,17 @@ import ./speaker { Speaker }
 live saved = storage.slot("sound", true)
 pub live is_on = @saved.value
 
+// Call this from the handler of a click or a key press, before anything is awaited.
+pub fn wake() {
+  if @is_on { Speaker.wake() }
+}
+
 pub fn play(cue: Cue) {
   if @is_on { Speaker.play(cue) }
 }
 
 pub fn toggle() {
   @saved.set(not @is_on)
+  wake()
   play(:pick)
 }

@@ -21,5 +21,23 @@ test "with the sound off nothing is heard, even after a reload" {
   tab.reload()
   expect tab.attribute("Sound", "aria-pressed") == some("false")
   player.play(tab, 3, 3, 0)
-  expect Speaker.play.calls.is_empty()
+  expect Speaker.play.calls.is_empty() and Speaker.wake.calls.is_empty()
+}
+
+test "each click or key that starts a round wakes the audio, before there's anything to hear" {
+  tab = player.open_game()
+  expect Speaker.wake.calls.is_empty()
+  tab.press("enter")
+  expect Speaker.wake.calls.size == 1
+  tab.press("escape")
+  tab.click("Drop the diamonds")
+  expect Speaker.wake.calls.size == 2 and Speaker.play.calls.is_empty()
+}
+
+test "turning the sound on wakes the audio, and turning it off doesn't" {
+  tab = player.open_game()
+  tab.click("Sound")
+  expect Speaker.wake.calls.is_empty()
+  tab.click("Sound")
+  expect Speaker.wake.calls.size == 1
 }

@@ -3,21 +3,38 @@ import browser
 import ./rules/cues { Cue }
 
 pub port Speaker {
+  // Safari is said to stay silent unless this is called within a click or a key press.
+  wake()
   play(cue: Cue)
 }
 
 pub data WebAudioSpeaker {}
 
 pub WebAudioSpeaker is Speaker {
+  fn wake(self) { wake_audio() }
   fn play(self, cue: Cue) { ring_bells(cue) }
 }
 
-// A browser allows sound only after a click or a key press, so this is made for the first cue.
+// A browser allows sound only after a click or a key press, so this is made when it's first needed.
 var audio: AudioContext? = none
 
-fn ring_bells(cue: Cue) {
+fn open_audio() -> AudioContext? {
   if @audio is none and window.supports("AudioContext") { @audio = AudioContext() }
-  context = @audio else return
+  @audio
+}
+
+// A browser may never answer a request that it won't allow, so one mustn't hold up the next.
+action wake_audio() {
+  overlap if running
+
+  context = open_audio() else return
+
+  // The game can be played in silence, and the next round asks again.
+  await context.resume() catch _ { return }
+}
+
+fn ring_bells(cue: Cue) {
+  context = open_audio() else return
   for bell in bells_for(cue) { ring(context, bell) }
 }
 
