@@ -1,4 +1,6 @@
 import ./layout { Piece, piece_count }
+import ./film { Film }
+import ./letters { lettered }
 import ./level { Level }
 import ./logbook { Logbook, Score }
 import ./round { Round, Seeds }
@@ -24,6 +26,11 @@ pub fn answered(take round: Round, mistakes: Int) -> Round {
 
   expect round.answer()
   round
+}
+
+pub fn piece_lettered(film: Film, letter: Str) -> Piece {
+  named = lettered(film).first_where(it => it.letter == letter) else panic("it's from A to P")
+  named.piece
 }
 
 // Each round is given as its number of diamonds, its speed, and how many were found.

@@ -1,7 +1,7 @@
 // An answered round's film, to be played again with the truth showing.
 import ./easing { ramp }
 import ./encounters { Encounter, encounters_in }
-import ./letters { letter_of }
+import ./letters { Lettered, letter_of, lettered }
 import ./layout { Piece, piece_count }
 import ./level { cm_per_second }
 import ./round { Round }
@@ -16,9 +16,14 @@ const reveal_ms = 1300
 const trail_cm = 13
 const trail_points = 28
 
+// An encounter's number is its place among all of them, whichever are shown.
+pub data Numbered { key number: Int, encounter: Encounter }
+
 pub type Replay {
   pub readonly round: Round,
   pub readonly encounters: List<Encounter>,
+  // If this is none, the replay follows all of the lost diamonds.
+  pub readonly followed: Piece? = none,
   pub readonly is_playing: Bool = false,
   // In slow motion, less than a millisecond may pass in one frame.
   playhead: F64,
@@ -39,6 +44,29 @@ pub fn Replay.of(round: Round) -> Replay? {
 
   if round.phase() != :answered { return none }
   Replay { round, encounters: encounters_in(round), playhead: F64(round.film.duration_ms()) }
+}
+
+// The diamonds that can be followed, in alphabetical order. There's no choice unless two were lost.
+pub fn Replay.choices(self) -> List<Lettered> {
+  lost = lettered(@round.film).filter(named => @round.verdict(named.piece) == :lost)
+  if lost.size >= 2 { lost } else { [] }
+}
+
+// Follows one of the choices, or all of them. Any other piece is ignored.
+pub fn Replay.follow(edit self, wanted: Piece?) {
+  if wanted is none or @choices().any(named => wanted == named.piece) { @followed = wanted }
+}
+
+// The encounters that get a row, a tick, a pin and slow motion.
+pub fn Replay.shown(self) -> List<Numbered> {
+  var shown = List<Numbered>()
+  for index, encounter in @encounters {
+    if @followed is none or @followed == encounter.diamond {
+      shown.push(Numbered { number: index + 1, encounter })
+    }
+  }
+
+  shown
 }
 
 pub fn Replay.duration_ms(self) -> Int { @round.film.duration_ms() }
@@ -65,13 +93,14 @@ pub fn Replay.advance(edit self, elapsed_ms: u16) {
 
 // Slow motion is half speed, or 6 cm/s if that's slower.
 fn Replay.rate(self) -> F64 {
-  if not @encounters.any(it => (it.time_ms() - @time_ms()).abs() <= slow_ms) { return 1.0 }
+  if not @shown().any(it => (it.encounter.time_ms() - @time_ms()).abs() <= slow_ms) { return 1.0 }
   min(0.5, 6.0 / F64(cm_per_second(@round.level.speed)))
 }
 
 pub fn Replay.scene(self) -> Scene {
-  // It's the round's own film, with a pin for each encounter, and no cube is shown as a diamond.
-  claim shows_film(result, @round.film, @time_ms()) and result.pins.size == @encounters.size
+  // It's the round's own film, with a pin for each shown encounter, and no cube looks like a
+  // diamond.
+  claim shows_film(result, @round.film, @time_ms()) and result.pins.size == @shown().size
   claim every piece: Piece {
     is_plain_ice(result.sprites[piece]) or @round.shown_diamonds().has(piece)
   }
@@ -85,7 +114,7 @@ pub fn Replay.scene(self) -> Scene {
     if verdict != :ice { scene.tracks.push(@track_of(piece)) }
   }
 
-  for index, encounter in @encounters { scene.pins.push(@pin_for(encounter, index + 1)) }
+  for it in @shown() { scene.pins.push(@pin_for(it.encounter, it.number)) }
 
   scene
 }

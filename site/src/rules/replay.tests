@@ -1,4 +1,4 @@
-import ./helpers { answered, stopped_round }
+import ./helpers { answered, piece_lettered, stopped_round }
 import ./round { Verdict }
 
 fn replay_of(speed: Int, mistakes: Int) -> Replay {
@@ -96,4 +96,50 @@ test "the napkins are sheer only while they may be hiding something" {
   (time, is_sheer) = each((0, false), (4000, true), (20_000, false))
   replay.pause_at(time)
   expect replay.scene().are_napkins_sheer == is_sheer
+}
+
+// The known deal, after these letters are picked. Three diamonds at 12 cm/s end as D, N and P.
+fn replay_picking(letters: Str, speed: Int = 3) -> Replay {
+  picks = letters.words().list()
+  var round = stopped_round(picks.size, speed: speed)
+  for letter in picks { expect round.toggle(piece_lettered(round.film, letter)) }
+
+  expect round.answer()
+  Replay.of(round) else panic("it was answered")
+}
+
+fn following(take replay: Replay, letter: Str) -> Replay {
+  replay.follow(piece_lettered(replay.round.film, letter))
+  replay
+}
+
+test "following a diamond leaves its encounters and their pins, with the numbers that they had" {
+  (letter, numbers) = each(("N", "1 2 3 5 6"), ("D", "4"))
+  all = replay_picking("B M P")
+  var replay = following(all, letter)
+  expect replay.shown().map(it => "{it.number}").join(" ") == numbers
+  expect replay.scene().pins == replay.shown().map(it => all.scene().pins[it.number - 1])
+  replay.follow(none)
+  expect replay.shown().map(it => it.number) == [1, 2, 3, 4, 5, 6]
+}
+
+test "only a lost diamond can be followed, and only if another was lost too" {
+  (picks, choices) = each(("D N P", ""), ("B N P", ""), ("B M P", "DN"), ("A B F", "DNP"))
+  replay = replay_picking(picks)
+  expect replay.choices().map(it => it.letter).join("") == choices
+  for named in lettered(replay.round.film) {
+    expect (following(replay, named.letter).followed == named.piece)
+      == choices.contains(named.letter)
+  }
+}
+
+test "the replay slows down only for the followed diamond's encounters" {
+  // The first encounter is N's, and the fourth is D's.
+  (letter, index, expected_ms) = each(("N", 0, 50), ("D", 0, 100), ("D", 3, 50))
+  var replay = following(replay_picking("B M P"), letter)
+  moment = replay.encounters[index].time_ms()
+  replay.pause_at(moment)
+  replay.play_or_pause()
+  replay.advance(100)
+  expect replay.time_ms() == moment + expected_ms
 }

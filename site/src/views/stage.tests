@@ -9,9 +9,8 @@ import ../player {
 }
 import ../rules/encounters { encounters_in }
 import ../rules/film { Film, Frame }
-import ../rules/helpers { answered, diamonds_of, stopped_round }
+import ../rules/helpers { answered, diamonds_of, piece_lettered, stopped_round }
 import ../rules/layout { Piece, are_apart }
-import ../rules/letters { lettered }
 import ../rules/round { Verdict }
 import ../rules/spot { Spot, Vector, polar }
 
@@ -224,11 +223,6 @@ test "when the browser won't save, the notice doesn't cover a piece in the next 
     tab.resize(width, height)
     expect not tab.bounding_box(role(:alert)).overlaps(tab.bounding_box(css("#stage")))
   }
-}
-
-fn piece_lettered(film: Film, letter: Str) -> Piece {
-  named = lettered(film).first_where(it => it.letter == letter) else panic("it's from A to P")
-  named.piece
 }
 
 // How many dark strokes are crossed in going 14 mm this way, with this point in the middle.
