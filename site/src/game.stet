@@ -78,6 +78,10 @@ pub fn pause_at(time: Int) {
   if edit @replay is some(replay) { replay.pause_at(time) }
 }
 
+pub fn follow(wanted: Piece?) {
+  if edit @replay is some(replay) { replay.follow(wanted) }
+}
+
 task play {
   run while @is_moving or (@replay?.is_animating() else false)
 

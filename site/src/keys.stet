@@ -3,8 +3,9 @@ import widgets/shortcuts { Command }
 import ./game
 import ./rules/layout { Piece }
 import ./rules/letters { lettered }
+import ./rules/replay { Replay }
 
-pub type Action = go_on | stop | replay | pick(Piece)
+pub type Action = go_on | stop | replay | pick(Piece) | follow(Piece?)
 
 // These are the ones that the help lists.
 pub const fixed_commands: List<Command<Action>> = [
@@ -16,10 +17,20 @@ pub const fixed_commands: List<Command<Action>> = [
 var listener = shortcuts.Listener()
 
 fn letter_commands() -> List<Command<Action>> {
+  if game.replay is some(replay) { return follow_commands(replay) }
   round = game.round else return []
   lettered(round.film).map(named => Command {
     id: Action.pick(named.piece),
     label: "Pick {named.letter}",
+    keys: named.letter.lower_ascii(),
+  })
+}
+
+// As with a pick, the same letter again undoes it.
+fn follow_commands(replay: Replay) -> List<Command<Action>> {
+  replay.choices().map(named => Command {
+    id: Action.follow(if replay.followed == named.piece { none } else { named.piece }),
+    label: "Follow {named.letter}",
     keys: named.letter.lower_ascii(),
   })
 }
@@ -49,5 +60,6 @@ fn run(wanted: Action) {
     :stop => if game.is_moving { game.give_up() }
     :replay => game.play_or_pause()
     :pick(piece) => game.toggle(piece)
+    :follow(piece) => game.follow(piece)
   }
 }

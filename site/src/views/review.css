@@ -16,6 +16,10 @@
 .ticks { position: absolute; top: calc(50% - 1rem); right: 8px; left: 8px; pointer-events: none; }
 .ticks span { position: absolute; border: 4px solid transparent; border-top: 7px solid var(--lost); translate: -50%; }
 
+.follow { display: flex; align-items: center; gap: 0.6rem; color: var(--soft); }
+.follow .segmented { display: flex; flex: 1; flex-wrap: nowrap; min-width: 0; }
+.follow button { flex: 1; min-width: 0; padding-inline: 0; font-weight: 700; }
+
 h3 { margin: 0 0 0.25rem; color: var(--soft); font-size: 0.72rem; letter-spacing: 0.1em; text-transform: uppercase; }
 .no-encounters { margin: 0; color: var(--soft); }
 

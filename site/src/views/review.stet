@@ -10,7 +10,8 @@ import ../rules/round { Verdict }
 pub view Review(replay: Replay) {
   <Verdicts replay={replay}/>
   <Transport replay={replay}/>
-  if not replay.encounters.is_empty() {
+  <FollowButtons replay={replay}/>
+  if not replay.encounters.is_empty() or replay.followed is not none {
     <Encounters replay={replay}/>
   } else if not replay.round.is_clean() {
     <p class="no-encounters">
@@ -50,8 +51,8 @@ view Transport(replay: Replay) {
     </button>
     <div class="timeline">
       <div class="ticks">
-        for index, encounter in replay.encounters key index {
-          <span style.left="{100.0 * F64(encounter.time_ms()) / F64(replay.duration_ms())}%"></span>
+        for it in replay.shown() {
+          <span style.left="{100.0 * F64(it.encounter.time_ms()) / F64(replay.duration_ms())}%"></span>
         }
       </div>
       <input
@@ -70,18 +71,58 @@ view Transport(replay: Replay) {
   </div>
 }
 
+view FollowButtons(replay: Replay) {
+  live choices = replay.choices()
+
+  if not @choices.is_empty() {
+    <div class="follow">
+      <span id="follow">"Follow"</span>
+      <div class="segmented" role="group" aria-labelledby="follow">
+        <button
+          aria-label="Follow all"
+          aria-pressed={replay.followed is none}
+          on.click={game.follow(none)}
+        >
+          "All"
+        </button>
+        for named in @choices {
+          <button
+            class="lost"
+            aria-label="Follow {named.letter}"
+            aria-pressed={replay.followed == named.piece}
+            on.click={game.follow(named.piece)}
+          >
+            {named.letter}
+          </button>
+        }
+      </div>
+    </div>
+  }
+}
+
 view Encounters(replay: Replay) {
+  live shown = replay.shown()
+  live total = replay.encounters.size.with_noun("close encounter", "close encounters")
+
   <div>
-    <h3>{replay.encounters.size.with_noun("close encounter", "close encounters")}</h3>
+    <h3 aria-live="polite">
+      if replay.followed is none { {@total} } else { "{@shown.size} of {@total}" }
+    </h3>
+    if replay.followed is some(diamond) and @shown.is_empty() {
+      <p class="no-encounters">
+        "{letter_of(replay.round.film, diamond)} had no close encounter with a cube that you picked."
+      </p>
+    }
     <ol class="encounters">
-      for index, encounter in replay.encounters key index {
+      for it in @shown {
+        encounter = it.encounter
         <li>
           <button
             class="plain"
             aria-current={encounter.is_happening(replay.time_ms())}
             on.click={game.pause_at(encounter.time_ms())}
           >
-            <b>"{index + 1}"</b>
+            <b>"{it.number}"</b>
             <Story encounter={encounter} film={replay.round.film}/>
             <span class="time">{seconds_text(encounter.time_ms())}</span>
           </button>

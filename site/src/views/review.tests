@@ -73,3 +73,69 @@ test "a replay goes on from where it was when its tab was hidden" {
   wait(1s)
   expect "1.3 s" <= time_shown(tab) <= "2.2 s"
 }
+
+fn heading(tab: BrowserTab) -> Text { tab.texts(css(".panel h3"))[0] }
+fn followed(tab: BrowserTab) -> List<Text> { tab.texts(css(".follow [aria-pressed=true]")) }
+fn numbers(tab: BrowserTab) -> Text { tab.texts(css(".encounters b")).join(" ") }
+
+test "following a diamond leaves only its rows and ticks, with the numbers that they had" {
+  set_time_limit(120s)
+  tab = open_game()
+  play_picking(tab, "B M P")
+  expect tab.texts(css(".follow button")) == ["All", "D", "N"] and followed(tab) == ["All"]
+
+  tab.click("Follow N")
+  expect heading(tab) == "5 of 6 close encounters" and followed(tab) == ["N"]
+  expect numbers(tab) == "1 2 3 5 6" and tab.count(css(".ticks span")) == 5
+
+  tab.click("Follow D")
+  expect heading(tab) == "1 of 6 close encounters" and numbers(tab) == "4"
+  expect tab.texts(css(".story")) == ["D bumped M beneath a napkin"]
+  expect tab.texts(css(".encounters .time")) == ["2.3 s"]
+  expect (tab.attribute(css(".ticks span"), "style") else "").contains("left: 24.")
+  tab.click(css(".encounters button"))
+  expect time_shown(tab) == "2.3 s"
+
+  tab.click("Follow all")
+  expect heading(tab) == "6 close encounters" and numbers(tab) == "1 2 3 4 5 6"
+}
+
+test "a diamond can be followed by finger, by its button's keys, or by typing its letter" {
+  set_time_limit(120s)
+  tab = open_game()
+  play_picking(tab, "B M P")
+  tab.tap("Follow N")
+  expect followed(tab) == ["N"]
+  tab.press_in("Follow D", "enter")
+  expect followed(tab) == ["D"]
+  tab.press_in("Follow all", "space")
+  expect followed(tab) == ["All"]
+
+  // P was found, and B is only ice.
+  for (key, chosen) in [("n", "N"), ("p", "N"), ("b", "N"), ("shift+d", "D"), ("d", "All")] {
+    tab.press(key)
+    expect followed(tab) == [chosen]
+  }
+}
+
+test "the page says so when the followed diamond had no encounter, and stays paused" {
+  set_time_limit(120s)
+  tab = open_game()
+  play_picking(tab, "B C P")
+  tab.type("Time in the replay", "3000")
+  tab.click("Follow D")
+  wait(1s)
+  expect tab.is_visible("D had no close encounter with a cube that you picked.")
+  expect heading(tab) == "0 of 4 close encounters" and tab.count(css(".story, .ticks span")) == 0
+  expect time_shown(tab) == "3.0 s" and tab.is_visible("Play")
+  tab.click("Follow N")
+  expect heading(tab) == "4 of 4 close encounters" and tab.count(css(".no-encounters")) == 0
+}
+
+test "there's no choice of a diamond unless two were lost" {
+  set_time_limit(120s)
+  (picks, choices) = each(("D N P", 0), ("B D P", 0), ("B C P", 3))
+  tab = open_game()
+  play_picking(tab, picks)
+  expect tab.count(css(".follow button")) == choices
+}
