@@ -36,6 +36,14 @@ pub fn paint_trail(pen: Pen, track: Track) {
   pen.global_alpha = 1.0
 }
 
+// Goes round the followed diamond, outside its ring and beneath every letter.
+pub fn paint_halo(pen: Pen, track: Track) {
+  if not track.is_followed { return }
+  trace_circle(pen, track.position, ring_radius + 6.0)
+  stroke(pen, "{color_of(track.verdict)}59", 9.0)
+  stroke(pen, "#ffffff", 3.0)
+}
+
 // The ring is whole on a piece that was picked, and broken on a diamond that wasn't.
 pub fn paint_verdict(pen: Pen, track: Track) {
   if track.verdict == :lost { pen.set_line_dash([5.0, 5.3]) }

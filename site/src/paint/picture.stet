@@ -1,7 +1,7 @@
 // Paints a whole scene, from the tray upward.
 import browser
 import ../rules/scene { Scene, Sprite }
-import ./marks { paint_number, paint_pick, paint_place, paint_trail, paint_verdict }
+import ./marks { paint_halo, paint_number, paint_pick, paint_place, paint_trail, paint_verdict }
 import ./napkins { paint_napkin }
 import ./shapes { Pen }
 import ./pieces { paint_piece }
@@ -39,6 +39,7 @@ pub fn paint_scene(pen: Pen, scene: Scene, backdrop: HTMLCanvasElement) {
 
   paint_pieces(pen, scene.sprites)
   for napkin in scene.napkins { paint_napkin(pen, napkin, scene.are_napkins_sheer) }
+  for track in scene.tracks { paint_halo(pen, track) }
   for track in scene.tracks { paint_verdict(pen, track) }
   for pin in scene.pins { paint_number(pen, pin) }
 }

@@ -119,7 +119,7 @@ pub fn Replay.scene(self) -> Scene {
   scene
 }
 
-fn Replay.track_of(self, piece: Int) -> Track {
+fn Replay.track_of(self, piece: Piece) -> Track {
   trail_ms = 1000 * trail_cm / cm_per_second(@round.level.speed)
   Track {
     verdict: @round.verdict(piece),
@@ -128,6 +128,7 @@ fn Replay.track_of(self, piece: Int) -> Track {
     trail: List.filled_by(trail_points, back => {
       pose_at(@round.film, @time_ms() - trail_ms * back / trail_points, piece).position
     }),
+    is_followed: @followed == piece,
   }
 }
 

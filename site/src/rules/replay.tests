@@ -75,7 +75,7 @@ test "the frost melts from the diamonds, and only the found ones glint" {
     and replay.scene().sprites.all(sprite => sprite.look.glint == 0.0)
 }
 
-test "a followed piece has its own letter, and a trail of where it has just been" {
+test "each diamond and pick has its own letter, and a trail of where it has just been" {
   var replay = replay_of(5, 1)
   replay.pause_at(4000)
   film = replay.round.film
@@ -142,4 +142,11 @@ test "the replay slows down only for the followed diamond's encounters" {
   replay.play_or_pause()
   replay.advance(100)
   expect replay.time_ms() == moment + expected_ms
+}
+
+test "the followed diamond is marked, and every diamond and pick keeps its track" {
+  all = replay_picking("B M P")
+  tracks = following(all, "N").scene().tracks
+  expect tracks.filter(track => track.is_followed).map(track => track.letter) == ["N"]
+  expect tracks.map(track => Track { ..track, is_followed: false }) == all.scene().tracks
 }

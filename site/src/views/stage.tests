@@ -272,6 +272,7 @@ test "in the replay, every diamond and pick carries its own letter" {
   film = stopped_round(3).film
   tab = open_game()
   frame = go_to_fourth_encounter(tab)
+  tab.click(each("Follow all", "Follow D"))
   tab.resize(900, 600, pixel_ratio: 2.0)
   for letter in ["D", "N", "P", "B", "M"] {
     expect letter_on(tab, frame, piece_lettered(film, letter)) == letter
@@ -290,4 +291,27 @@ test "in the replay, a cube can be seen through the napkin that covers it" {
   cloth = color_at(tab, as_seen(frame.napkins[0].middle, frame.tilt))
   expect cube.b > cube.r + 30 and cube.b > cloth.b + 60
   expect 60 < cloth.r < 130
+}
+
+test "the followed diamond has a white halo, and only its encounters have pins" {
+  set_time_limit(120s)
+  round = answered(stopped_round(3), 2)
+  sixth = encounters_in(round)[5]
+  spots = round.film.frames[sixth.nearest].layout.spots
+  place = Spot.nearest_to((spots[sixth.diamond].in_mm() + spots[sixth.cube].in_mm()) / 2.0)
+  tab = open_game()
+  play_picking(tab, "B M P")
+  wait(2s)
+
+  // The sixth encounter is N's.
+  for (choice, has_pin) in [("N", true), ("D", false), ("all", true)] {
+    tab.click("Follow {choice}")
+    bare_tray = color_at(tab, place, right: 13.0)
+    expect (color_at(tab, place, right: 6.0).b < bare_tray.b - 15) == has_pin
+    for letter in ["D", "N", "P", "B", "M"] {
+      spot = round.film.last_frame().layout.spots[piece_lettered(round.film, letter)]
+      color = color_at(tab, spot, right: 29.0)
+      expect (min(color.r, color.b) > 240) == (letter == choice)
+    }
+  }
 }
