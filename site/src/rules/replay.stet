@@ -13,6 +13,9 @@ const slow_ms = 250
 // How long the frost takes to melt from the diamonds, and the found ones to glint.
 const reveal_ms = 1300
 
+// With more encounters than this, a replay opens on one diamond.
+const most_readable = 12
+
 const trail_cm = 13
 const trail_points = 28
 
@@ -43,13 +46,24 @@ pub fn Replay.of(round: Round) -> Replay? {
   }
 
   if round.phase() != :answered { return none }
-  Replay { round, encounters: encounters_in(round), playhead: F64(round.film.duration_ms()) }
+  var replay = Replay {
+    round,
+    encounters: encounters_in(round),
+    playhead: F64(round.film.duration_ms()),
+  }
+
+  if replay.encounters.size > most_readable { replay.follow(replay.first_with_encounter()) }
+  replay
 }
 
 // The diamonds that can be followed, in alphabetical order. There's no choice unless two were lost.
 pub fn Replay.choices(self) -> List<Lettered> {
   lost = lettered(@round.film).filter(named => @round.verdict(named.piece) == :lost)
   if lost.size >= 2 { lost } else { [] }
+}
+
+fn Replay.first_with_encounter(self) -> Piece? {
+  @choices().first_where(named => @encounters.any(it => it.diamond == named.piece))?.piece
 }
 
 // Follows one of the choices, or all of them. Any other piece is ignored.

@@ -21,6 +21,7 @@ test "a clean round replays from the start at its own speed, and stops at the en
 test "the replay slows down at an encounter" {
   (speed, expected_ms) = each((2, 50), (6, 25), (10, 15))
   var replay = replay_of(speed, 3)
+  replay.follow(none)
   moment = replay.encounters[0].time_ms()
   replay.pause_at(moment)
   replay.play_or_pause()
@@ -149,4 +150,17 @@ test "the followed diamond is marked, and every diamond and pick keeps its track
   tracks = following(all, "N").scene().tracks
   expect tracks.filter(track => track.is_followed).map(track => track.letter) == ["N"]
   expect tracks.map(track => Track { ..track, is_followed: false }) == all.scene().tracks
+}
+
+test "a replay with more than 12 encounters opens on one diamond" {
+  (picks, speed, total, opening, shown) =
+    each(("A B F", 3, 12, "All", 12), ("A B M", 3, 13, "D", 5), ("B C E F K N", 10, 112, "A", 20))
+  replay = replay_picking(picks, speed: speed)
+  expect replay.encounters.size == total and replay.shown().size == shown
+  expect (replay.followed.map(piece => letter_of(replay.round.film, piece)) else "All") == opening
+}
+
+test "a diamond that had no encounter is passed over for the opening" {
+  replay = replay_picking("B C P")
+  expect replay.first_with_encounter() == piece_lettered(replay.round.film, "N")
 }

@@ -139,3 +139,13 @@ test "there's no choice of a diamond unless two were lost" {
   play_picking(tab, picks)
   expect tab.count(css(".follow button")) == choices
 }
+
+test "a crowded replay opens on one diamond, whatever the last replay followed" {
+  set_time_limit(120s)
+  tab = open_game()
+  play_picking(tab, "A B M")
+  expect followed(tab) == ["D"] and heading(tab) == "5 of 13 close encounters"
+  tab.click("Faster")
+  play_picking(tab, "A B F")
+  expect followed(tab) == ["All"] and heading(tab) == "12 close encounters"
+}
