@@ -14,6 +14,9 @@ import ./sound
 pub var round: Round? = none
 pub var replay: Replay? = none
 
+// This carries over from one replay to the next, and isn't saved.
+pub var has_slow_motion = true
+
 // Why the last thing that happened didn't go as the player might expect.
 pub type Notice = looked_away | no_picks_left
 pub var notice: Notice? = none
@@ -82,6 +85,8 @@ pub fn follow(wanted: Piece?) {
   if edit @replay is some(replay) { replay.follow(wanted) }
 }
 
+pub fn set_slow_motion(is_on: Bool) { @has_slow_motion = is_on }
+
 task play {
   run while @is_moving or (@replay?.is_animating() else false)
 
@@ -93,7 +98,7 @@ task play {
 }
 
 fn advance(elapsed_ms: u16) {
-  if edit @replay is some(replay) { return replay.advance(without_leap(elapsed_ms)) }
+  if edit @replay is some(replay) { return replay.advance(without_leap(elapsed_ms), has_slow_motion: @has_slow_motion) }
 
   var moving = @round else return
   before = moving.clock_ms

@@ -98,10 +98,10 @@ pub fn Replay.pause_at(edit self, time: Int) {
   @is_playing = false
 }
 
-pub fn Replay.advance(edit self, elapsed_ms: u16) {
+pub fn Replay.advance(edit self, elapsed_ms: u16, has_slow_motion: Bool = true) {
   @age_ms = min(@age_ms + elapsed_ms, reveal_ms)
   if not @is_playing { return }
-  @playhead += F64(elapsed_ms) * @rate()
+  @playhead += F64(elapsed_ms) * if has_slow_motion { @rate() } else { 1.0 }
   if @time_ms() == @duration_ms() { @pause_at(@duration_ms()) }
 }
 

@@ -164,3 +164,15 @@ test "a diamond that had no encounter is passed over for the opening" {
   replay = replay_picking("B C P")
   expect replay.first_with_encounter() == piece_lettered(replay.round.film, "N")
 }
+
+test "without slow motion, even a crowded replay takes just as long as its film" {
+  var replay = replay_picking("B C E F K N", speed: 10), taken_ms = 0
+  replay.follow(none)
+  replay.play_or_pause()
+  while replay.is_playing {
+    replay.advance(8, has_slow_motion: false)
+    taken_ms += 8
+  }
+
+  expect taken_ms == replay.duration_ms() and 9150 <= taken_ms < 9250
+}

@@ -16,7 +16,9 @@
 .ticks { position: absolute; top: calc(50% - 1rem); right: 8px; left: 8px; pointer-events: none; }
 .ticks span { position: absolute; border: 4px solid transparent; border-top: 7px solid var(--lost); translate: -50%; }
 
-.follow { display: flex; align-items: center; gap: 0.6rem; color: var(--soft); }
+.options { display: flex; flex-wrap: wrap; align-items: center; gap: 0.4rem 1rem; color: var(--soft); }
+.options label { margin: 0; color: inherit; font-size: inherit; font-weight: 400; }
+.follow { display: flex; flex: 1 1 100%; align-items: center; gap: 0.6rem; }
 .follow .segmented { display: flex; flex: 1; flex-wrap: nowrap; min-width: 0; }
 .follow button { flex: 1; min-width: 0; padding-inline: 0; font-weight: 700; }
 

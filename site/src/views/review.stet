@@ -10,7 +10,18 @@ import ../rules/round { Verdict }
 pub view Review(replay: Replay) {
   <Verdicts replay={replay}/>
   <Transport replay={replay}/>
-  <FollowButtons replay={replay}/>
+  <div class="options">
+    <FollowButtons replay={replay}/>
+    <label>
+      <input
+        type="checkbox"
+        role="switch"
+        checked={game.has_slow_motion}
+        on.change={game.set_slow_motion(checked)}
+      />
+      "Slow motion"
+    </label>
+  </div>
   if not replay.encounters.is_empty() or replay.followed is not none {
     <Encounters replay={replay}/>
   } else if not replay.round.is_clean() {

@@ -149,3 +149,54 @@ test "a crowded replay opens on one diamond, whatever the last replay followed" 
   play_picking(tab, "A B F")
   expect followed(tab) == ["All"] and heading(tab) == "12 close encounters"
 }
+
+test "slow motion starts on, and stays as it's set until the page is reloaded" {
+  set_time_limit(120s)
+  tab = open_game()
+  play_picking(tab, "B M P")
+  expect tab.is_checked("Slow motion")
+  tab.click("Slow motion")
+  tab.click("Faster")
+  play_picking(tab, "B M P")
+  expect not tab.is_checked("Slow motion")
+  tab.reload()
+  play_picking(tab, "B M P")
+  expect tab.is_checked("Slow motion")
+}
+
+test "neither control moves the replay, starts it or stops it, or changes the score" {
+  set_time_limit(120s)
+  tab = open_game()
+  play_picking(tab, "B M P")
+  logbook = tab.stored(:local, "logbook")
+  controls = ["Follow N", "Slow motion", "Follow D", "Slow motion", "Follow all"]
+  tab.type("Time in the replay", "1300")
+  for button in ["Play", "Pause"] {
+    before = tab.value("Time in the replay")
+    for control in controls {
+      tab.click(control)
+      expect tab.value("Time in the replay") == before and tab.is_visible(button)
+    }
+
+    tab.click(button)
+    wait(500ms)
+  }
+
+  expect headline(tab) == "You found 1 of 3" and tab.is_visible("1 round")
+  expect logbook is not none and tab.stored(:local, "logbook") == logbook
+}
+
+test "the switch takes effect while the replay plays" {
+  set_time_limit(120s)
+  tab = open_game()
+  play_picking(tab, "B M P")
+
+  // From here to 2.5 s, an encounter is nearly always at hand.
+  tab.type("Time in the replay", "1100")
+  tab.click("Play")
+  wait(1100ms)
+  expect time_shown(tab) == "1.6 s"
+  tab.click("Slow motion")
+  wait(1s)
+  expect time_shown(tab) == "2.6 s"
+}
