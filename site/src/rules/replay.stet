@@ -28,6 +28,8 @@ pub type Replay {
   // If this is none, the replay follows all of the lost diamonds.
   pub readonly followed: Piece? = none,
   pub readonly is_playing: Bool = false,
+  // Whether it got to its time by playing, and not by being put there.
+  pub readonly has_played: Bool = false,
   // In slow motion, less than a millisecond may pass in one frame.
   playhead: F64,
   age_ms: Int = 0,
@@ -96,6 +98,7 @@ pub fn Replay.play_or_pause(edit self) {
 pub fn Replay.pause_at(edit self, time: Int) {
   @playhead = F64(time.clamp(0, @duration_ms()))
   @is_playing = false
+  @has_played = false
 }
 
 pub fn Replay.advance(edit self, elapsed_ms: u16, has_slow_motion: Bool = true) {
@@ -103,6 +106,7 @@ pub fn Replay.advance(edit self, elapsed_ms: u16, has_slow_motion: Bool = true) 
   if not @is_playing { return }
   @playhead += F64(elapsed_ms) * if has_slow_motion { @rate() } else { 1.0 }
   if @time_ms() == @duration_ms() { @pause_at(@duration_ms()) }
+  @has_played = true
 }
 
 // Slow motion is half speed, or 6 cm/s if that's slower.

@@ -1,4 +1,5 @@
 // The verdicts on an answered round, and the controls for its replay.
+import browser
 import icons { Icon }
 import ../game
 import ../rules/encounters { Encounter }
@@ -114,6 +115,16 @@ view FollowButtons(replay: Replay) {
 view Encounters(replay: Replay) {
   live shown = replay.shown()
   live total = replay.encounters.size.with_noun("close encounter", "close encounters")
+  live rows_passed = @shown.count(it => it.encounter.time_ms() <= replay.time_ms())
+
+  // Between one row and the next, the player is free to scroll.
+  task keep_up {
+    run while replay.has_played
+    restart on @rows_passed, replay.followed, replay.is_playing
+
+    await next_draw()
+    if not @shown.is_empty() { scroll_list_to(max(@rows_passed, 1)) }
+  }
 
   <div>
     <h3 aria-live="polite">
@@ -124,7 +135,7 @@ view Encounters(replay: Replay) {
         "{letter_of(replay.round.film, diamond)} had no close encounter with a cube that you picked."
       </p>
     }
-    <ol class="encounters">
+    <ol id="encounters" class="encounters" key={replay.followed}>
       for it in @shown {
         encounter = it.encounter
         <li>
@@ -141,6 +152,19 @@ view Encounters(replay: Replay) {
       }
     </ol>
   </div>
+}
+
+// Scrolls just far enough to show this row, counting from 1. `scroll_into_view` would move the page
+// too.
+fn scroll_list_to(place: Int) {
+  list = document.element("ol#encounters")
+  row = list.children.get(place - 1) else return
+  (outer, inner) = (list.get_bounding_client_rect(), row.get_bounding_client_rect())
+  if inner.top < outer.top {
+    list.scroll_top -= (outer.top - inner.top).ceil()
+  } else if inner.bottom > outer.bottom {
+    list.scroll_top += (inner.bottom - outer.bottom).ceil()
+  }
 }
 
 view Story(encounter: Encounter, film: Frozen<Film>) {

@@ -1,5 +1,5 @@
 // In the known round of three diamonds at 12 cm/s, the diamonds end up as D, N and P.
-import test_tabs { BrowserTab, css, wait }
+import test_tabs { BrowserTab, becomes_true, css, wait }
 import ../dealer { Dealer }
 import ../player { KnownDealer, headline, open_game, play, play_picking }
 
@@ -199,4 +199,64 @@ test "the switch takes effect while the replay plays" {
   tab.click("Slow motion")
   wait(1s)
   expect time_shown(tab) == "2.6 s"
+}
+
+// Whether the list shows the whole of this row, counting from 1.
+fn is_in_view(tab: BrowserTab, place: Int) -> Bool {
+  list = tab.bounding_box(css(".encounters"))
+  row = tab.bounding_box(css(".encounters li:nth-child({place})"))
+  row.y > list.y - 1.0 and row.y + row.height < list.y + list.height + 1.0
+}
+
+test "the list keeps up with the replay, and leaves the page and the focus alone" {
+  set_time_limit(120s)
+  tab = open_game()
+  play_picking(tab, "B M P")
+
+  // The list is then partly below the window, where showing a row could scroll the page.
+  (width, height) = each((900, 380), (360, 560))
+  tab.resize(width, height)
+  expect is_in_view(tab, 1) and not is_in_view(tab, 6)
+  tab.click("Replay")
+  top = tab.bounding_box(css(".panel h2")).y
+  for (time, place) in [("2.4 s", 4), ("3.5 s", 5), ("4.6 s", 6)] {
+    expect not is_in_view(tab, place)
+    expect becomes_true(5s, () => time_shown(tab) >= time)
+    expect is_in_view(tab, place)
+  }
+
+  expect tab.bounding_box(css(".panel h2")).y == top and tab.is_focused("Pause")
+  expect tab.bounding_box(css(".encounters li:last-child")).y > F64(height)
+
+  wait(6s)
+  tab.click("Replay")
+  wait(300ms)
+  expect is_in_view(tab, 1)
+}
+
+test "a replay of 112 encounters opens on 20, and its list can be played to the last" {
+  set_time_limit(120s)
+  tab = open_game()
+  for _ in 0..3 { tab.click("More diamonds") }
+  for _ in 0..7 { tab.click("Faster") }
+
+  tab.set_frame_rate(24)
+  play_picking(tab, "B C E F K N")
+  tab.set_frame_rate(10)
+  expect followed(tab) == ["A"] and heading(tab) == "20 of 112 close encounters"
+  tab.click("Follow J")
+  expect heading(tab) == "13 of 112 close encounters"
+
+  tab.click("Follow all")
+  tab.click("Slow motion")
+  expect is_in_view(tab, 1)
+  tab.click("Replay")
+  wait(9s)
+  expect tab.is_visible("Pause")
+  wait(400ms)
+  expect tab.is_visible("Replay") and time_shown(tab) == "9.2 s"
+  expect is_in_view(tab, 112) and numbers(tab).ends_with(" 111 112")
+
+  tab.click("Follow J")
+  expect is_in_view(tab, 13) and not is_in_view(tab, 1)
 }
