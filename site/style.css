@@ -47,7 +47,7 @@ h1, h2 { font-family: var(--font-heading); }
     grid-template: "masthead stage panel" auto "limits stage panel" minmax(0, 1fr) / clamp(20rem, 23vw, 27rem) minmax(0, 1fr) clamp(22rem, 24vw, 27rem);
     background: radial-gradient(ellipse 45% 90% at 50% 45%, #14403f, #0c272b 55%, var(--table));
     --chart-height: none;
-    --list-height: max(6.3rem, 100dvh - 30rem);
+    --list-height: max(6.3rem, 100dvh - 34rem);
   }
 
   .sidebar { display: contents; }
@@ -55,6 +55,9 @@ h1, h2 { font-family: var(--font-heading); }
   .masthead h1 { font-size: 1.65rem; }
   .sidebar > section { align-content: safe center; padding: 1rem 1.5rem; overflow-y: auto; background: var(--wall); }
   .sidebar > #panel { grid-area: panel; border-left: 1px solid var(--hairline); }
+
+  /* If this were centered, choosing a diamond with a shorter list would move the buttons. */
+  .sidebar > #panel:has(#follow) { align-content: start; padding-top: 2rem; }
   .sidebar > #limits { grid-area: limits; padding-bottom: 10dvh; border-top: 0; border-right: 1px solid var(--hairline); }
 }
 

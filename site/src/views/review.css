@@ -21,6 +21,8 @@
 .follow { display: flex; flex: 1 1 100%; align-items: center; gap: 0.6rem; }
 .follow .segmented { display: flex; flex: 1; flex-wrap: nowrap; min-width: 0; }
 .follow button { flex: 1; min-width: 0; padding-inline: 0; font-weight: 700; }
+.follow [aria-pressed="true"] { background: #fff; color: var(--table); }
+@media (pointer: coarse) { .follow button, .options label { min-height: 2.5rem; } }
 
 h3 { margin: 0 0 0.25rem; color: var(--soft); font-size: 0.72rem; letter-spacing: 0.1em; text-transform: uppercase; }
 .no-encounters { margin: 0; color: var(--soft); }

@@ -260,3 +260,18 @@ test "a replay of 112 encounters opens on 20, and its list can be played to the 
   tab.click("Follow J")
   expect is_in_view(tab, 13) and not is_in_view(tab, 1)
 }
+
+test "the buttons stay under the pointer as the list grows and shrinks" {
+  set_time_limit(120s)
+  tab = open_game()
+  play_picking(tab, "B M P")
+
+  // There's one window for each of the page's layouts.
+  for (width, height) in [(900, 600), (1440, 800), (360, 740)] {
+    tab.resize(width, height)
+    tab.click("Follow all")
+    before = tab.bounding_box("Follow D")
+    tab.click("Follow D")
+    expect tab.bounding_box("Follow D") == before and not tab.overflows_horizontally(css("html"))
+  }
+}
