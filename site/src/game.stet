@@ -98,7 +98,9 @@ task play {
 }
 
 fn advance(elapsed_ms: u16) {
-  if edit @replay is some(replay) { return replay.advance(without_leap(elapsed_ms), has_slow_motion: @has_slow_motion) }
+  if edit @replay is some(replay) {
+    return replay.advance(without_leap(elapsed_ms), has_slow_motion: @has_slow_motion)
+  }
 
   var moving = @round else return
   before = moving.clock_ms

@@ -17,7 +17,13 @@ pub data Pose { position: Vector, angle: F64 }
 pub data Sprite { pose: Pose, look: Look = Look {}, is_picked: Bool = false }
 
 // A diamond or a pick, in the replay. Its trail runs backward from where it is.
-pub data Track { verdict: Verdict, letter: Text, position: Vector, trail: List<Vector>, is_followed: Bool }
+pub data Track {
+  verdict: Verdict,
+  letter: Text,
+  position: Vector,
+  trail: List<Vector>,
+  is_followed: Bool,
+}
 
 // The place of a close encounter. While that lasts, `pair` has where its two pieces are.
 pub data Pin { number: Int, position: Vector, pair: (Vector, Vector)? }

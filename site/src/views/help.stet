@@ -34,7 +34,9 @@ pub view Help() {
         <h3>"Keys"</h3>
         <shortcuts.Sheet commands={keys.fixed_commands}/>
         <p>"To pick a piece or put it back, type its letter."</p>
-        <p>"If you lost several diamonds, type one's letter to follow it in the replay, and again for all."</p>
+        <p>
+          "If you lost several diamonds, type one's letter to follow it in the replay, and again for all."
+        </p>
         <button class="primary" on.click={@is_open = false}>"Got it"</button>
       </div>
     </dialog.Dialog>
