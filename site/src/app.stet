@@ -30,6 +30,9 @@ claim before paint_scene(_, scene, _) {
 claim never uses Round.answer except [game.answer]
 claim never uses Round.new except [game.start]
 
+// Only checking the picks adds to the chart, so no control of a replay can.
+claim never uses progress.record except [game.answer]
+
 // The chart is wiped only after a yes.
 claim before progress.clear() { dialog.confirm returned true }
 

@@ -46,7 +46,7 @@ spec fn is_marked(encounters: [Encounter], diamond: Int, cube: Int, frame: Int) 
 }
 
 // Whether every frame in which these two are close is part of one of the encounters.
-spec fn marks_all(encounters: [Encounter], film: Film, diamond: Piece, cube: Piece) -> Bool {
+pub spec fn marks_all(encounters: [Encounter], film: Film, diamond: Piece, cube: Piece) -> Bool {
   every frame in 0..film.frames.size {
     if are_close(film, diamond, cube, frame) { is_marked(encounters, diamond, cube, frame) }
   }

@@ -1,6 +1,6 @@
 // An answered round's film, to be played again with the truth showing.
 import ./easing { ramp }
-import ./encounters { Encounter, encounters_in }
+import ./encounters { Encounter, encounters_in, marks_all }
 import ./letters { Lettered, letter_of, lettered }
 import ./layout { Piece, piece_count }
 import ./level { cm_per_second }
@@ -36,6 +36,14 @@ pub type Replay {
 }
   // There's no way to see the truth before answering.
   claim @round.phase() == :answered
+  claim every diamond: Piece {
+    every cube: Piece {
+      if @round.verdict(diamond) == :lost and @round.verdict(cube) == :wrong {
+        marks_all(@encounters, @round.film, diamond, cube)
+      }
+    }
+  }
+  claim if @followed is some(diamond) { @round.verdict(diamond) == :lost }
   claim every method {
     identical(@round, old @round) and identical(@encounters, old @encounters)
   }
@@ -45,6 +53,11 @@ pub fn Replay.of(round: Round) -> Replay? {
   claim (result is none) == (round.phase() != :answered)
   claim if result is some(replay) {
     identical(replay.round, round) and identical(replay.encounters, encounters_in(round))
+  }
+
+  claim if result is some(replay) {
+    replay.followed
+      == if replay.encounters.size > 12 { replay.first_with_encounter() } else { none }
   }
 
   if round.phase() != :answered { return none }
@@ -60,6 +73,8 @@ pub fn Replay.of(round: Round) -> Replay? {
 
 // The diamonds that can be followed, in alphabetical order. There's no choice unless two were lost.
 pub fn Replay.choices(self) -> List<Lettered> {
+  claim every named in result { @round.verdict(named.piece) == :lost }
+
   lost = lettered(@round.film).filter(named => @round.verdict(named.piece) == :lost)
   if lost.size >= 2 { lost } else { [] }
 }
@@ -70,11 +85,27 @@ fn Replay.first_with_encounter(self) -> Piece? {
 
 // Follows one of the choices, or all of them. Any other piece is ignored.
 pub fn Replay.follow(edit self, wanted: Piece?) {
+  // The time stays where it is, and the replay doesn't start or stop.
+  claim identical(self, Replay { ..old self, followed: @followed })
+  claim if wanted is none { @followed is none }
+  claim every named in old @choices() {
+    if wanted == named.piece { @followed == wanted }
+  }
+
   if wanted is none or @choices().any(named => wanted == named.piece) { @followed = wanted }
 }
 
 // The encounters that get a row, a tick, a pin and slow motion.
 pub fn Replay.shown(self) -> List<Numbered> {
+  // It has all of the followed diamond's encounters and no others, once each and in order.
+  claim every index, encounter in @encounters {
+    result.has(Numbered { number: index + 1, encounter })
+      == (@followed is none or @followed == encounter.diamond)
+  }
+
+  claim every it in result { @encounters.get(it.number - 1) == it.encounter }
+  claim every at in 1..result.size { result[at - 1].number < result[at].number }
+
   var shown = List<Numbered>()
   for index, encounter in @encounters {
     if @followed is none or @followed == encounter.diamond {
@@ -119,6 +150,7 @@ pub fn Replay.scene(self) -> Scene {
   // It's the round's own film, with a pin for each shown encounter, and no cube looks like a
   // diamond.
   claim shows_film(result, @round.film, @time_ms()) and result.pins.size == @shown().size
+  claim every at, it in @shown() { result.pins[at].number == it.number }
   claim every piece: Piece {
     is_plain_ice(result.sprites[piece]) or @round.shown_diamonds().has(piece)
   }
@@ -161,4 +193,23 @@ fn Replay.pin_for(self, encounter: Encounter, number: Int) -> Pin {
     position: (diamond + cube) / 2.0,
     pair: if encounter.is_happening(now) { pair } else { none },
   }
+}
+
+// Whatever has been done in a replay, it hides no moment at which a diamond that's being followed
+// was close to a wrongly picked cube.
+pub proof fn no_close_moment_is_hidden(replay: Replay, diamond: Piece, cube: Piece) {
+  require replay.round.verdict(diamond) == :lost, replay.round.verdict(cube) == :wrong
+  require replay.followed is none or replay.followed == diamond
+  claim marks_all(replay.shown().map(it => it.encounter), replay.round.film, diamond, cube)
+
+  spec shown = replay.shown().map(it => it.encounter)
+  prove every index, encounter in replay.encounters {
+    if encounter.diamond == diamond { shown.has(encounter) }
+  } by {
+    if encounter.diamond == diamond {
+      prove replay.shown().has(Numbered { number: index + 1, encounter })
+    }
+  }
+
+  prove marks_all(replay.encounters, replay.round.film, diamond, cube)
 }
