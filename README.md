@@ -28,7 +28,7 @@ Enter starts a round or checks your picks, Escape stops a swirl, and R plays the
 - A replay opens on All, unless it has more than 12 encounters and two or more lost diamonds. Then it opens on the alphabetically first of those that has an encounter.
 - The **Slow motion** switch starts on, and stays as you set it until the page is reloaded.
 - Neither control moves the replay's time, or starts or stops it.
-- As the replay plays, the list scrolls to the last row whose time has come. The page and the focus stay where they are.
+- As the replay plays, the list scrolls to the last row whose time has come. The page and the focus stay where they are. You can scroll it yourself until the next row's time comes, and scrubbing doesn't scroll it.
 
 ## Choices that the brief left open
 
@@ -59,7 +59,9 @@ These are proved too:
 - A swirl is held back only when two pieces would otherwise seem to swap, or when a frame comes more than 100 ms after the last. It never stalls.
 - All the time that a swirl loses at full speed is counted, and its score has the speed that's nearest to its average. That the page reports the true time between frames is only tested, against a ruler and a stopwatch on generated screens.
 - An answer has exactly one pick for each diamond, and it's final. The score is full exactly when every diamond was picked. The count in a lower score is only tested.
-- The replay's scene shows the round's own film. Its list covers every frame in which a lost diamond was within 2 cm of a wrongly picked cube, and no other, and each encounter marks the frame in which its pair was nearest. That one approach makes one encounter is only tested, as are the gap and the napkin that it reports.
+- Under All, a replay's encounters cover every frame in which a lost diamond was within 2 cm of a wrongly picked cube, and no other, and each marks the frame in which its pair was nearest. That one approach makes one encounter is only tested, as are the gap and the napkin that it reports.
+- Only a lost diamond can be followed. Following one leaves all of its encounters and no others, with the numbers that they have under All, and the scene has a pin with each number. A replay with 12 encounters or fewer opens on All. Which diamonds are offered, and which one a longer replay opens on, are only tested. So are the pins' places, and that the list, the ticks and the slow motion keep to those encounters.
+- Nothing that's done to a replay changes its round or its score, and its scene has every piece where the round's film has it at that time. Only checking the picks can record a round on the chart. Following a diamond doesn't move the replay's time, start it or stop it. That the slow motion switch doesn't either is only tested, as is that a replay never leaps.
 - A limit is the fastest speed, as it was shown, at which you found every diamond in at least half of your rounds, and at least once. **Clear** acts only after a yes. Saving the rounds and drawing the chart are only tested.
 - After a miss, the suggested level is slower or has fewer diamonds, unless it's the easiest of all. After a full score it's faster or has more diamonds, unless it's at the top speed. It adds a diamond only at a speed that you've matched or beaten with the last round's number, going by the speeds that were set. That this finds a steady player's limits within 31 rounds is only tested.
 
@@ -70,7 +72,7 @@ These are proved too:
 - **The diamonds are kept by round.stet.** Each of its methods that tells makes its callers prove that it's the time to ask. A new one would need the same `proved require`. The two functions that start and check a round, in game.stet, are trusted not to pass on what they could learn. Someone with the browser's debugger can still look.
 - **They're about calls that return,** and those about the page assume Stet's experimental model of pages.
 
-Page tests play whole rounds by pointer and by keyboard, and read back the words, the chart and the canvas's pixels. They check which sounds are asked for, but nobody has listened to them.
+Page tests play whole rounds by pointer and by keyboard, and read back the words, the chart, the list's scrolling and the canvas's pixels, including the replay's letters and what shows through a napkin. They check which sounds are asked for and when the audio is woken, but nobody has listened to it.
 
 ## The code
 
@@ -80,4 +82,4 @@ It's all in site/src.
 - paint/ draws a scene on the 2D canvas.
 - game.stet, progress.stet, keys.stet and sound.stet hold the state, and views/ has the markup.
 
-Of Stet's parts, the page uses the look, icons, notices, dialog, tooltips and shortcuts. It leaves out toasts, since a notice belongs in the panel and shouldn't pop up beside a moving tray. It leaves out extra/data_table too, since the encounters are a short list of buttons in order of time, with nothing to sort or filter.
+Of Stet's parts, the page uses the look, icons, notices, dialog, tooltips and shortcuts. It leaves out toasts, since a notice belongs in the panel and shouldn't pop up beside a moving tray. It leaves out extra/data_table too, since the encounters are a list of buttons in order of time, with no columns to sort and one choice that filters the tray as well. That choice is the look's segmented buttons, and not tabs, since it has no panel of its own.
