@@ -30,6 +30,29 @@ Enter starts a round or checks your picks, Escape stops a swirl, and R plays the
 - Neither control moves the replay's time, or starts or stops it.
 - As the replay plays, the list scrolls to the last row whose time has come. The page and the focus stay where they are. You can scroll it yourself until the next row's time comes, and scrubbing doesn't scroll it.
 
+## Measure me
+
+The rounds above are practice, and their chart is a rough guide. To find out whether you're improving, press **Measure me** between rounds, and begin a *sitting*.
+
+- A sitting has 24 rounds, with 2, 4 and 6 diamonds in turn. You start each one, and can't choose its level.
+- Each number of diamonds has its own speed, starting at 24, 16 and 8 cm/s. A full score raises it by 4, and a miss lowers it by 4, within 4 to 40.
+- An answered round gets its replay and its mark on the practice chart.
+- A sitting survives a reload, and is the same in every tab. **End this sitting** asks first, and leaves no result.
+
+### Dropped rounds
+
+- A round is *dropped* if it's stopped, hidden while it moves, or left unanswered by reloading or closing the page. It gets no practice mark.
+- A sitting's first drop is forgiven, and that round is dealt afresh. Each later drop counts as a miss. The panel says which happened.
+- Opening a second tab while picking drops nothing. Going on with the sitting there drops the unanswered round, and a late answer to it counts only as practice.
+
+### The result and the history
+
+- A round's *reading* is the speed that it counts at on the practice chart, plus 2 for a full score or minus 2 for a miss, and never below 0. A drop that counts reads 0.
+- Each number's result is the mean of its last six readings, to the nearest cm/s, and its range is their lowest and highest. If all six were full scores, it says "at least". If none was, it says "not found", has no range, and counts as 0.
+- The *overall* is the mean of the three results, rounded likewise. Beside the previous finished sitting, 5 or more higher is "better", 5 or more lower is "worse", and any other is "about the same".
+- Between rounds, **History** lists every finished sitting, newest first. Choose one to see its result. With two or more, a chart shows the overall from sitting to sitting.
+- **Clear** forgets the sittings along with the rounds, even one that's under way.
+
 ## Choices that the brief left open
 
 - Your *limit* for a number of diamonds is the fastest speed at which you found them all in at least half of your rounds. One full score can set it, until more rounds at that speed outvote it, though a blind guess finds a single diamond one time in 16.
