@@ -41,8 +41,9 @@ h1, h2 { font-family: var(--font-heading); }
 
 .sidebar { grid-area: side; display: grid; grid-template-columns: minmax(0, 1fr); align-content: start; gap: 1rem; padding: 0.25rem 1.5rem 1rem; overflow-y: auto; }
 
-/* A wide window has room for the chart on the other side, where it needn't be scrolled to. */
-@media (min-width: 78rem) and (min-aspect-ratio: 17/10) {
+/* A wide window has room for the chart on the other side, where it needn't be scrolled to. If the
+   window is too short for the chart to fit below a replay, the tray gives up some of its width. */
+@media (min-width: 78rem) and (min-aspect-ratio: 17/10), (min-width: 78rem) and (max-height: 57rem) {
   .game {
     grid-template: "masthead stage panel" auto "limits stage panel" minmax(0, 1fr) / clamp(20rem, 23vw, 27rem) minmax(0, 1fr) clamp(22rem, 24vw, 27rem);
     background: radial-gradient(ellipse 45% 90% at 50% 45%, #14403f, #0c272b 55%, var(--table));

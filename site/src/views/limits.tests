@@ -1,7 +1,9 @@
 import json
 import test_tabs { BrowserTab, css, role }
 import ../dealer { Dealer }
-import ../player { KnownDealer, chosen_level, detail, open_game, play, wait_for_the_stop }
+import ../player {
+  KnownDealer, chosen_level, detail, open_game, play, play_picking, wait_for_the_stop,
+}
 import ../rules/helpers { logbook_of }
 
 with test_tabs, Dealer = KnownDealer {}
@@ -160,4 +162,15 @@ test "a round that couldn't be saved leaves the unreadable rounds, and the word 
   play(tab, 3, 3, 0)
   expect tab.stored(:local, "logbook") == some(cut_off_logbook)
   expect says_unreadable(tab)
+}
+
+test "at 1280 by 800, the whole chart and the next round's button are in view after a miss" {
+  set_time_limit(120s)
+  tab = open_game()
+  play_picking(tab, "B M P")
+  tab.resize(1280, 800)
+  for part in [css("#limits h2"), css("#limits > svg"), css("#limits .key"), "Next round"] {
+    box = tab.bounding_box(part)
+    expect box.y >= 0.0 and box.y + box.height <= 800.0
+  }
 }
