@@ -4,6 +4,7 @@ import ./letters { lettered }
 import ./level { Level }
 import ./logbook { Logbook, Score }
 import ./round { Round, Seeds }
+import ./sitting { Sitting }
 
 // A round whose swirl is over.
 pub fn stopped_round(diamonds: Int, speed: Int = 3, seed: Int = 1) -> Round {
@@ -41,4 +42,22 @@ pub fn logbook_of(rounds: [(Int, Int, Int)]) -> Logbook {
       found,
     }),
   }
+}
+
+// A full score, or else a miss by one diamond.
+pub fn score_at(level: Level, is_full: Bool) -> Score {
+  Score { level, found: if is_full { level.diamonds } else { level.diamonds - 1 } }
+}
+
+// F is a full score, M is a miss and D is a drop. Spaces are only for the reader.
+pub fn sitting_of(plays: Str, take sitting: Sitting = Sitting()) -> Sitting {
+  for play in plays.replace(" ", "").chars {
+    if play == 'D' {
+      sitting.drop_round()
+    } else {
+      sitting.answer(score_at(sitting.next_level(), play == 'F'))
+    }
+  }
+
+  sitting
 }

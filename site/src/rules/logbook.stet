@@ -24,8 +24,10 @@ pub fn score_of(round: Round) -> Score {
 }
 
 // A round counts at the speed that was shown, whatever was set.
+pub fn Score.speed_shown(self) -> ShownSpeed { @slowed_to else @level.speed }
+
 fn Score.counts_at(self, level: Level) -> Bool {
-  @level.diamonds == level.diamonds and (@slowed_to else @level.speed) == level.speed
+  @level.diamonds == level.diamonds and @speed_shown() == level.speed
 }
 
 // A round is clean if every diamond was found.
