@@ -61,3 +61,7 @@ pub fn sitting_of(plays: Str, take sitting: Sitting = Sitting()) -> Sitting {
 
   sitting
 }
+
+// With 2 diamonds this is F F M F M M F F, with 4 it's M F F M M F M F, and with 6 it's
+// M M F M F F M M.
+pub const mixed_plays = "FMM FFM MFF FMM MMF MFF FMM FFM"

@@ -14,4 +14,4 @@ pub data Level { diamonds: DiamondCount, speed: Speed }
 pub Level is Json
 
 // The tray is 40 cm wide, so at the top speed a piece crosses it in a second.
-pub fn cm_per_second(speed: Speed) -> Int { 4 * speed }
+pub fn cm_per_second(speed: ShownSpeed) -> Int { 4 * speed }
