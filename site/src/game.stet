@@ -1,6 +1,7 @@
 // The round that's on the tray, and its replay.
 import ./dealer { Dealer }
 import ./frames { FrameTimer }
+import ./measuring
 import ./progress
 import ./rules/cues { cues_between }
 import ./rules/film { Film }
@@ -43,7 +44,8 @@ fn put_on_tray(take next: Round?) {
 
 pub fn start() {
   sound.wake()
-  put_on_tray(Round(progress.next_level, Dealer.seeds()))
+  next = if measuring.is_on { measuring.go_on() } else { some(progress.next_level) }
+  put_on_tray(next.map(level => Round(level, Dealer.seeds())))
 
   // On a small screen, the button may have been below the tray or the instructions.
   Window.scroll("sidebar", 0, 0)

@@ -1,7 +1,9 @@
 // What the page tests share: a dealer whose luck is known, and the steps of a round.
+import json
 import test_tabs { BrowserTab, TestColor, becomes_true, css, open_blank_tab }
 import ./dealer { Dealer }
 import ./rules/cues { Cue }
+import ./rules/diary { Diary }
 import ./rules/film { Frame }
 import ./rules/helpers { cubes_of, diamonds_of, stopped_round }
 import ./rules/letters { letter_of }
@@ -82,4 +84,34 @@ pub fn play_picking(tab: BrowserTab, letters: Str) {
   for letter in letters.words() { tab.click("Piece {letter}") }
 
   tab.click("Check my picks")
+}
+
+// At 24 frames a second, the game keeps to real time at every speed.
+pub fn open_quick_game() -> BrowserTab {
+  tab = open_game()
+  tab.set_frame_rate(24)
+  tab
+}
+
+pub fn open_with(diary: Diary) -> BrowserTab {
+  tab = open_quick_game()
+  tab.store(:local, "sittings", json.encode(diary))
+  tab
+}
+
+pub fn begin_sitting(tab: BrowserTab) {
+  tab.click("Measure me")
+  tab.click("Begin")
+}
+
+pub fn up_next(tab: BrowserTab) -> Text { tab.texts(css(".up-next p")).join(" ") }
+
+// Plays a sitting's next rounds at the levels that the panel gives. F is a full score, and M a miss.
+pub fn play_sitting(tab: BrowserTab, plays: Str) {
+  for letter in plays.replace(" ", "").chars {
+    [.., diamonds, speed] = up_next(tab).words().list().filter_map(word => word.to_int())
+      else panic("the panel gives a level")
+    play(tab, diamonds, speed / 4, if letter == 'F' { 0 } else { 1 })
+    expect detail(tab) == "{diamonds} diamonds at {speed} cm/s."
+  }
 }

@@ -1,5 +1,6 @@
-// The player's saved rounds, and the level that's next.
+// The player's saved rounds, and the level that's next in practice.
 import storage
+import ./measuring
 import ./rules/coach { advise }
 import ./rules/level { Level }
 import ./rules/logbook { Logbook, score_of }
@@ -15,13 +16,17 @@ pub live is_unreadable = @saved.is_unreadable
 pub live advice = advise(@logbook)
 pub live next_level = @chosen_level else @advice.level
 
-pub fn choose_level(level: Level) { @chosen_level = level }
+// A sitting sets its own levels.
+pub fn choose_level(level: Level) {
+  if not measuring.is_on { @chosen_level = level }
+}
 
 pub fn record(round: Round) {
   proved require round.phase() == :answered
 
   score = score_of(round)
   @saved.change(logbook => logbook.scores.push(score))
+  measuring.record(score)
   @chosen_level = none
 }
 

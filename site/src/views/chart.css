@@ -10,9 +10,9 @@ text { fill: var(--soft); font-size: 11px; font-variant-numeric: tabular-nums; }
 .reach { fill: #e9c87c1f; }
 .frontier { fill: none; stroke: var(--gold); stroke-width: 2; stroke-linejoin: round; }
 
-.cell { cursor: pointer; }
+.choosable { cursor: pointer; }
 .cell rect { fill: transparent; }
-.cell:hover rect { fill: #ffffff1a; }
+.choosable:hover rect { fill: #ffffff1a; }
 .next rect { stroke: #cfe6f0; stroke-dasharray: 3 3; }
 
 .held { fill: var(--gold); stroke: var(--table); stroke-width: 1.2; }

@@ -1,4 +1,5 @@
 // The chart of speed against the number of diamonds. Each level has a cell, which can be chosen.
+import ../measuring
 import ../progress
 import ../rules/level { Level, cm_per_second, most_diamonds, top_speed }
 import ../rules/logbook { Tally }
@@ -65,7 +66,8 @@ view Cell(level: Level, tally: Tally) {
   <g
     class="cell"
     role="presentation"
-    class.next={level == progress.next_level}
+    class.next={level == (measuring.next_level else progress.next_level)}
+    class.choosable={not measuring.is_on}
     transform="translate({x_of(level.diamonds)} {y_of(level.speed)})"
     data-tip={tip_for(level, tally)}
     on.click={progress.choose_level(level)}

@@ -1,9 +1,11 @@
 // The level that's on offer, with the buttons that change it and start it.
 import ../game
+import ../measuring
 import ../progress
 import ../rules/coach { Reason }
 import ../rules/level { Level, most_diamonds, top_speed }
 import ./controls { StepButton, Stepper }
+import ./sitting { MeasureMe, NextInSitting }
 import ./words { diamonds_text, speed_text }
 
 table explain(reason: Reason) -> Str {
@@ -15,6 +17,17 @@ table explain(reason: Reason) -> Str {
 }
 
 pub view NextRound(label: Str) {
+  if measuring.diary.upcoming() is some(upcoming) {
+    <NextInSitting upcoming={upcoming}/>
+  } else {
+    <NextInPractice label={label}/>
+  }
+  <div class="others">
+    if not measuring.is_on { <MeasureMe/> }
+  </div>
+}
+
+view NextInPractice(label: Str) {
   live level = progress.next_level
 
   <p class="reason">

@@ -2,12 +2,14 @@
 import icons { Icon }
 import notices { Notices }
 import ../game
+import ../measuring
 import ../progress
 import ../rules/level { Level, ShownSpeed, Speed }
 import ../rules/round { Round }
 import ./controls { StepButton }
 import ./next_round { NextRound }
 import ./review { Review }
+import ./sitting { round_text }
 import ./words { diamonds_text, level_text, speed_text }
 
 pub view Panel() {
@@ -23,6 +25,9 @@ pub view Panel() {
     <div role="status">
       <h2>{@words.title}</h2>
       <p>{@words.detail}</p>
+      if measuring.is_own_round_awaited and measuring.diary.under_way is some(sitting) {
+        <p class="place">{round_text(sitting)}</p>
+      }
     </div>
     match game.phase {
       none => <NextRound label="Drop the diamonds"/>
@@ -46,6 +51,10 @@ fn welcome() -> Words {
       title: "You looked away",
       detail: "That round doesn't count. Try another when you're ready.",
     }
+  }
+
+  if measuring.is_on {
+    return Words { title: "Your sitting", detail: "Start each round when you're ready." }
   }
 
   Words {

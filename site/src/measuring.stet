@@ -1,0 +1,31 @@
+// The player's saved sittings, and this tab's part in the one that's under way.
+import page
+import storage
+import ./rules/diary { Deal, Diary }
+import ./rules/level { Level }
+import ./rules/logbook { Score }
+
+live saved = storage.slot("sittings", Diary())
+
+// The round on this tab's tray, if a sitting dealt it and hasn't counted it.
+var own_deal: Deal? = none
+
+pub live diary = @saved.value
+pub live is_on = @diary.under_way is not none
+pub live next_level = @diary.upcoming()?.next_level()
+pub live is_own_round_awaited = @own_deal is not none and @own_deal == @diary.unanswered
+
+pub fn begin() { @saved.change(diary => diary.begin()) }
+
+// Returns the level to play, or none if the sitting turns out to be over.
+pub fn go_on() -> Level? {
+  (deal, now) = (Deal { id: page.uuid() }, Clock.now())
+  level = @saved.change(diary => diary.go_on(deal, now))
+  @own_deal = if level is none { none } else { deal }
+  level
+}
+
+pub fn record(score: Score) {
+  (deal, now) = (@own_deal else return, Clock.now())
+  if @saved.change(diary => diary.answer(deal, score, now)) { @own_deal = none }
+}

@@ -1,0 +1,9 @@
+p { margin: 0; color: var(--soft); }
+b { color: var(--gold); }
+
+.offer { display: grid; gap: 0.6rem; }
+.offer h2 { margin: 0; font-size: 1.55rem; font-weight: 400; }
+.offer footer { display: flex; justify-content: end; gap: 0.5rem; margin-top: 0.4rem; }
+
+.up-next { display: grid; gap: 0.5rem; padding-top: 0.7rem; border-top: 1px solid var(--hairline); }
+.up-next progress { width: 100%; }
