@@ -44,6 +44,7 @@ fn put_on_tray(take next: Round?) {
 
 pub fn start() {
   sound.wake()
+  measuring.leave_round()
   next = if measuring.is_on { measuring.go_on() } else { some(progress.next_level) }
   put_on_tray(next.map(level => Round(level, Dealer.seeds())))
 
@@ -52,7 +53,10 @@ pub fn start() {
   Window.scroll_into_view("stage")
 }
 
-pub fn give_up() { put_on_tray(none) }
+pub fn give_up() {
+  measuring.leave_round()
+  put_on_tray(none)
+}
 
 pub fn toggle(piece: Piece) {
   if @phase != some(:picking) { return }
@@ -118,7 +122,7 @@ task watch_for_hiding {
 
   while Window.is_visible() { await Window.wait_for(["visibilitychange"]) }
 
-  put_on_tray(none)
+  give_up()
   @notice = :looked_away
 }
 

@@ -12,8 +12,13 @@ var own_deal: Deal? = none
 
 pub live diary = @saved.value
 pub live is_on = @diary.under_way is not none
-pub live next_level = @diary.upcoming()?.next_level()
 pub live is_own_round_awaited = @own_deal is not none and @own_deal == @diary.unanswered
+pub live is_own_round_late = @own_deal is not none and not @is_own_round_awaited
+
+pub live next_level: Level? = match @diary.upcoming() {
+  some(sitting) if not sitting.is_finished() => sitting.next_level()
+  else => none
+}
 
 pub fn begin() { @saved.change(diary => diary.begin()) }
 
@@ -28,4 +33,11 @@ pub fn go_on() -> Level? {
 pub fn record(score: Score) {
   (deal, now) = (@own_deal else return, Clock.now())
   if @saved.change(diary => diary.answer(deal, score, now)) { @own_deal = none }
+}
+
+// Call this as a round leaves the tray. If the sitting is still waiting for it, that's a drop.
+pub fn leave_round() {
+  (deal, now) = (@own_deal else return, Clock.now())
+  @saved.change(diary => diary.drop_round(deal, now))
+  @own_deal = none
 }

@@ -3,9 +3,8 @@ import json
 import test_tabs { BrowserTab, TestColor, becomes_true, css, open_blank_tab }
 import ./dealer { Dealer }
 import ./rules/cues { Cue }
-import ./rules/diary { Diary }
 import ./rules/film { Frame }
-import ./rules/helpers { cubes_of, diamonds_of, stopped_round }
+import ./rules/helpers { cubes_of, diamonds_of, diary_of, stopped_round }
 import ./rules/letters { letter_of }
 import ./rules/round { Round, Seeds }
 import ./rules/spot { Spot }
@@ -68,8 +67,13 @@ pub fn button_for(round: Round, piece: Int) -> Text { "Piece {letter_of(round.fi
 
 // Plays the round that's on offer, and picks this many cubes in place of its first diamonds.
 pub fn play(tab: BrowserTab, diamonds: Int, speed: Int, mistakes: Int) {
-  round = stopped_round(diamonds, speed: speed)
   tab.click(css(".panel button.primary"))
+  answer(tab, diamonds, speed, mistakes)
+}
+
+// The same, for a round that has been started.
+pub fn answer(tab: BrowserTab, diamonds: Int, speed: Int, mistakes: Int) {
+  round = stopped_round(diamonds, speed: speed)
   wait_for_the_stop(tab)
   for piece in cubes_of(round)[..mistakes] { tab.click(button_for(round, piece)) }
   for piece in diamonds_of(round)[mistakes..] { tab.click(button_for(round, piece)) }
@@ -93,9 +97,10 @@ pub fn open_quick_game() -> BrowserTab {
   tab
 }
 
-pub fn open_with(diary: Diary) -> BrowserTab {
+// Each sitting is given as it is for `diary_of`.
+pub fn open_with(sittings: List<Text>) -> BrowserTab {
   tab = open_quick_game()
-  tab.store(:local, "sittings", json.encode(diary))
+  tab.store(:local, "sittings", json.encode(diary_of(sittings)))
   tab
 }
 
@@ -104,6 +109,7 @@ pub fn begin_sitting(tab: BrowserTab) {
   tab.click("Begin")
 }
 
+pub fn news(tab: BrowserTab) -> Text { tab.texts(css(".news")).join(" ") }
 pub fn up_next(tab: BrowserTab) -> Text { tab.texts(css(".up-next p")).join(" ") }
 
 // Plays a sitting's next rounds at the levels that the panel gives. F is a full score, and M a miss.

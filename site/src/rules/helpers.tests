@@ -1,3 +1,5 @@
+import time
+import ./diary { Deal, Diary }
 import ./layout { Piece, piece_count }
 import ./film { Film }
 import ./letters { lettered }
@@ -65,3 +67,25 @@ pub fn sitting_of(plays: Str, take sitting: Sitting = Sitting()) -> Sitting {
 // With 2 diamonds this is F F M F M M F F, with 4 it's M F F M M F M F, and with 6 it's
 // M M F M F F M M.
 pub const mixed_plays = "FMM FFM MFF FMM MMF MFF FMM FFM"
+
+// Each sitting is given by its plays, and the last may be unfinished. They're a day apart, from
+// February 1.
+pub fn diary_of(sittings: List<Text>) -> Diary {
+  var diary = Diary(), now = time.parse("2027-02-01T12:00:00Z") else panic("it's a moment")
+  deal = Deal { id: "a test's" }
+  for plays in sittings {
+    diary.begin()
+    for play in plays.replace(" ", "").chars {
+      level = diary.go_on(deal, now) else panic("the sitting has a round left")
+      if play == 'D' {
+        diary.drop_round(deal, now)
+      } else {
+        expect diary.answer(deal, score_at(level, play == 'F'), now)
+      }
+    }
+
+    now += 24h
+  }
+
+  diary
+}

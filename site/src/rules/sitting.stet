@@ -112,5 +112,14 @@ fn Sitting.add(edit self, outcome: Outcome) {
 
 // This includes the one that was forgiven.
 pub fn Sitting.drop_count(self) -> Int {
-  @rounds.count(it => it.outcome == :dropped) + if @forgiven is none { 0 } else { 1 }
+  @rounds.count(it => it.outcome is :dropped) + if @forgiven is none { 0 } else { 1 }
+}
+
+pub type Drop = forgiven(RoundNumber) | counted(RoundNumber)
+
+// The last drop, unless a round has been answered since.
+pub fn Sitting.fresh_drop(self) -> Drop? {
+  // On a page, Stet 56 wrongly finds `some(:full(3)) == some(:dropped)`, so this has to be `is`.
+  if @rounds.last()?.outcome is some(:dropped) { return :counted(@rounds.size) }
+  if @forgiven is some(number) and number > @rounds.size { :forgiven(number) } else { none }
 }

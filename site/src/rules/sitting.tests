@@ -40,3 +40,9 @@ test "a saved sitting that can't have happened is refused" {
   expect json.try_decode<Sitting>(saved.replace(`"diamonds":4`, `"diamonds":2`)) is none
   expect json.try_decode<Sitting>(saved.replace(`"speed":7`, `"speed":8`)) is none
 }
+
+test "a drop is fresh until a round is answered" {
+  expect sitting_of("FD").fresh_drop() == some(:forgiven(2))
+  expect sitting_of("FDD").fresh_drop() == some(:counted(2))
+  expect sitting_of(each("", "F", "M", "DM", "DDF")).fresh_drop() is none
+}

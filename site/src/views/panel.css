@@ -1,7 +1,6 @@
 .panel { display: grid; gap: 0.7rem; }
 h2 { margin: 0 0 0.2rem; font-size: 1.55rem; font-weight: 400; }
 p { margin: 0; color: var(--soft); }
-.place { margin-top: 0.4rem; color: var(--gold); font-weight: 600; }
 
 .panel > :global(.notices), .unreadable { color: var(--wrong); }
 .panel > :global(button) { min-height: 2.75rem; font-size: 1rem; }

@@ -9,7 +9,7 @@ import ../rules/round { Round }
 import ./controls { StepButton }
 import ./next_round { NextRound }
 import ./review { Review }
-import ./sitting { round_text }
+import ./sitting { SittingNews }
 import ./words { diamonds_text, level_text, speed_text }
 
 pub view Panel() {
@@ -25,9 +25,7 @@ pub view Panel() {
     <div role="status">
       <h2>{@words.title}</h2>
       <p>{@words.detail}</p>
-      if measuring.is_own_round_awaited and measuring.diary.under_way is some(sitting) {
-        <p class="place">{round_text(sitting)}</p>
-      }
+      <SittingNews/>
     </div>
     match game.phase {
       none => <NextRound label="Drop the diamonds"/>
@@ -46,15 +44,18 @@ pub view Panel() {
 data Words { title: Text, detail: Text }
 
 fn welcome() -> Words {
+  if measuring.is_on {
+    return Words {
+      title: if game.notice is some(:looked_away) { "You looked away" } else { "Your sitting" },
+      detail: "Start each round when you're ready.",
+    }
+  }
+
   if game.notice is some(:looked_away) {
     return Words {
       title: "You looked away",
       detail: "That round doesn't count. Try another when you're ready.",
     }
-  }
-
-  if measuring.is_on {
-    return Words { title: "Your sitting", detail: "Start each round when you're ready." }
   }
 
   Words {

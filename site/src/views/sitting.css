@@ -1,5 +1,7 @@
 p { margin: 0; color: var(--soft); }
-b { color: var(--gold); }
+b, .place { color: var(--gold); font-weight: 600; }
+.place, .news { margin-top: 0.4rem; }
+.news { color: var(--wrong); }
 
 .offer { display: grid; gap: 0.6rem; }
 .offer h2 { margin: 0; font-size: 1.55rem; font-weight: 400; }

@@ -2,7 +2,7 @@
 import widgets/dialog
 import ../game
 import ../measuring
-import ../rules/sitting { Sitting, round_count }
+import ../rules/sitting { Drop, Sitting, round_count }
 import ./controls { StepButton }
 import ./words { level_text }
 
@@ -36,14 +36,59 @@ pub view AboutSittings() {
   </p>
 }
 
-pub fn round_text(sitting: Sitting) -> Text { "Round {sitting.next_number()} of {round_count}" }
+fn round_text(sitting: Sitting) -> Text { "Round {sitting.next_number()} of {round_count}" }
+
+// Which round is on the tray, and what became of one that was dropped.
+pub view SittingNews() {
+  if measuring.is_own_round_late {
+    <p class="news">"This round is no longer part of a sitting, so it counts only as practice."</p>
+  }
+  sitting = measuring.diary.under_way else return
+  if measuring.is_own_round_awaited {
+    <p class="place">{round_text(sitting)}</p>
+    <FreshDrop sitting={sitting}/>
+  } else if not game.is_under_way {
+    if measuring.diary.unanswered is none {
+      <FreshDrop sitting={sitting}/>
+    } else {
+      <Unanswered sitting={sitting}/>
+    }
+  }
+}
+
+view FreshDrop(sitting: Sitting) {
+  if sitting.fresh_drop() is some(drop) { <p class="news">{drop_text(drop)}</p> }
+}
+
+fn drop_text(drop: Drop) -> Text {
+  match drop {
+    :forgiven(number) => "Round {number} was dropped. The first drop is forgiven, so it's dealt afresh."
+    :counted(number) => "Round {number} was dropped, and counts as a miss."
+  }
+}
+
+// A page that has just opened can't tell whether the one that dealt this round has gone.
+view Unanswered(sitting: Sitting) {
+  <p class="news">
+    "Round {sitting.next_number()} was left unanswered, or is open in another tab. Going on drops it, "
+    if sitting.forgiven is none { "and this first drop is forgiven." } else { "and it counts as a miss." }
+  </p>
+}
 
 pub view NextInSitting(upcoming: Sitting) {
   <div class="up-next">
-    <p><b>{round_text(upcoming)}</b> " is next: {level_text(upcoming.next_level())}."</p>
+    if upcoming.is_finished() {
+      <p>"There are no more rounds to deal."</p>
+    } else {
+      <p><b>{round_text(upcoming)}</b> " is next: {level_text(upcoming.next_level())}."</p>
+    }
     <progress aria-label="Rounds done" max={round_count} value={upcoming.rounds.size}></progress>
   </div>
   <StepButton class="primary" on.press={game.start()}>
-    "Start round {upcoming.next_number()}"
+    if measuring.diary.unanswered is none {
+      "Start round {upcoming.next_number()}"
+    } else {
+      "Go on with the sitting"
+    }
   </StepButton>
 }
