@@ -5,6 +5,7 @@ import widgets/tooltips
 import ./dealer { Dealer, RandomDealer }
 import ./game
 import ./keys
+import ./measuring
 import ./paint/picture { paint_scene }
 import ./progress
 import ./rules/round { Round }
@@ -30,11 +31,14 @@ claim before paint_scene(_, scene, _) {
 claim never uses Round.answer except [game.answer]
 claim never uses Round.new except [game.start]
 
-// Only checking the picks adds to the chart, so no control of a replay can.
+// Only checking the picks adds a score to the chart or a sitting, so no control of a replay can.
 claim never uses progress.record except [game.answer]
+claim never uses measuring.record except [game.answer]
 
-// The chart is wiped only after a yes.
+// The chart and the sittings are wiped, and a sitting is ended early, only after a yes.
 claim before progress.clear() { dialog.confirm returned true }
+claim before measuring.clear() { dialog.confirm returned true }
+claim before measuring.abandon() { dialog.confirm returned true }
 
 view Page() {
   <main class="game dark" on.keydown={keys.press(event)}>

@@ -11,6 +11,7 @@ live saved = storage.slot("sittings", Diary())
 var own_deal: Deal? = none
 
 pub live diary = @saved.value
+pub live is_unreadable = @saved.is_unreadable
 pub live is_on = @diary.under_way is not none
 pub live is_own_round_awaited = @own_deal is not none and @own_deal == @diary.unanswered
 pub live is_own_round_late = @own_deal is not none and not @is_own_round_awaited
@@ -21,6 +22,8 @@ pub live next_level: Level? = match @diary.upcoming() {
 }
 
 pub fn begin() { @saved.change(diary => diary.begin()) }
+pub fn abandon() { @saved.change(diary => diary.abandon()) }
+pub fn clear() { @saved.set(Diary()) }
 
 // Returns the level to play, or none if the sitting turns out to be over.
 pub fn go_on() -> Level? {

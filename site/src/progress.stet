@@ -32,5 +32,6 @@ pub fn record(round: Round) {
 
 pub fn clear() {
   @saved.set(Logbook {})
+  measuring.clear()
   @chosen_level = none
 }

@@ -1,6 +1,7 @@
 // What the rounds so far say about the player: the chart, its key and its upshot.
 import widgets/dialog
 import ../game
+import ../measuring
 import ../progress
 import ../rules/logbook { Logbook }
 import ./chart { Chart, Mark }
@@ -15,6 +16,8 @@ pub view Limits() {
       <h2>"Your limits"</h2>
       if @rounds > 0 {
         <span class="rounds">{@rounds.with_noun("round", "rounds")}</span>
+      }
+      if @rounds > 0 or measuring.is_on or not measuring.diary.finished.is_empty() {
         <button class="ghost small" on.click={await ask_to_clear()}>"Clear"</button>
       }
     </header>
@@ -36,8 +39,8 @@ pub view Limits() {
 
 fn ask_to_clear() {
   is_sure = await dialog.confirm(
-    "Clear your chart?",
-    detail: "Every round that you've played will be forgotten.",
+    "Clear your chart and your sittings?",
+    detail: "Every round and every sitting will be forgotten, even a sitting that's under way.",
     accept: "Clear the chart",
     is_destructive: true,
   )

@@ -5,7 +5,7 @@ import ../progress
 import ../rules/coach { Reason }
 import ../rules/level { Level, most_diamonds, top_speed }
 import ./controls { StepButton, Stepper }
-import ./sitting { MeasureMe, NextInSitting }
+import ./sitting { EndSitting, MeasureMe, NextInSitting }
 import ./words { diamonds_text, speed_text }
 
 table explain(reason: Reason) -> Str {
@@ -23,7 +23,7 @@ pub view NextRound(label: Str) {
     <NextInPractice label={label}/>
   }
   <div class="others">
-    if not measuring.is_on { <MeasureMe/> }
+    if measuring.is_on { <EndSitting/> } else { <MeasureMe/> }
   </div>
 }
 

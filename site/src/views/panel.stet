@@ -22,6 +22,9 @@ pub view Panel() {
     if progress.is_unreadable {
       <p class="unreadable">"Your saved rounds couldn't be read, so the chart starts afresh."</p>
     }
+    if measuring.is_unreadable {
+      <p class="unreadable">"Your saved sittings couldn't be read, so the history starts afresh."</p>
+    }
     <div role="status">
       <h2>{@words.title}</h2>
       <p>{@words.detail}</p>

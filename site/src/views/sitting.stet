@@ -43,7 +43,9 @@ pub view SittingNews() {
   if measuring.is_own_round_late {
     <p class="news">"This round is no longer part of a sitting, so it counts only as practice."</p>
   }
+
   sitting = measuring.diary.under_way else return
+
   if measuring.is_own_round_awaited {
     <p class="place">{round_text(sitting)}</p>
     <FreshDrop sitting={sitting}/>
@@ -62,7 +64,8 @@ view FreshDrop(sitting: Sitting) {
 
 fn drop_text(drop: Drop) -> Text {
   match drop {
-    :forgiven(number) => "Round {number} was dropped. The first drop is forgiven, so it's dealt afresh."
+    :forgiven(number) =>
+      "Round {number} was dropped. The first drop is forgiven, so it's dealt afresh."
     :counted(number) => "Round {number} was dropped, and counts as a miss."
   }
 }
@@ -71,7 +74,11 @@ fn drop_text(drop: Drop) -> Text {
 view Unanswered(sitting: Sitting) {
   <p class="news">
     "Round {sitting.next_number()} was left unanswered, or is open in another tab. Going on drops it, "
-    if sitting.forgiven is none { "and this first drop is forgiven." } else { "and it counts as a miss." }
+    if sitting.forgiven is none {
+      "and this first drop is forgiven."
+    } else {
+      "and it counts as a miss."
+    }
   </p>
 }
 
@@ -91,4 +98,26 @@ pub view NextInSitting(upcoming: Sitting) {
       "Go on with the sitting"
     }
   </StepButton>
+}
+
+pub view EndSitting() {
+  var is_asking = false
+
+  // A task stops with its view, so the question can't outlast this sitting and end the next.
+  task ask {
+    run while @is_asking
+
+    is_sure = await dialog.confirm(
+      "End this sitting?",
+      detail: "It will have no result. The rounds that you've answered stay on your practice chart.",
+      accept: "End it",
+      decline: "Keep going",
+      is_destructive: true,
+    )
+
+    if is_sure { measuring.abandon() }
+    @is_asking = false
+  }
+
+  <StepButton on.press={@is_asking = true}>"End this sitting"</StepButton>
 }

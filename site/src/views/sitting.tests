@@ -1,9 +1,10 @@
 import test_tabs { css, role }
 import ../dealer { Dealer }
 import ../player {
-  KnownDealer, begin_sitting, chosen_level, detail, headline, open_quick_game, play_sitting,
-  up_next,
+  KnownDealer, answer, begin_sitting, chosen_level, detail, headline, news, open_quick_game,
+  open_with, play, play_sitting, up_next,
 }
+import ../rules/helpers { mixed_plays }
 
 with test_tabs, Dealer = KnownDealer {}
 
@@ -31,7 +32,7 @@ test "a sitting sets its own levels, whatever is clicked on the chart, and outla
   tab = open_quick_game()
   tab.click("Faster")
   begin_sitting(tab)
-  for at, (diamonds, speed, play) in [
+  for at, (diamonds, speed, plays) in [
     (2, 24, "F"), (4, 16, "M"), (6, 8, "M"), (2, 28, "M"), (4, 12, "F"), (6, 4, "M"), (2, 24, "F"),
     (4, 16, "F"),
   ] {
@@ -39,10 +40,85 @@ test "a sitting sets its own levels, whatever is clicked on the chart, and outla
     level = "{diamonds} diamonds at {speed} cm/s"
     expect up_next(tab) == "Round {at + 1} of 24 is next: {level}."
     expect tab.count(css(".cell.next[data-tip^='{level}']")) == 1
-    play_sitting(tab, play)
+    play_sitting(tab, plays)
     if at == 3 { tab.reload() }
   }
 
   expect up_next(tab) == "Round 9 of 24 is next: 6 diamonds at 4 cm/s."
     and tab.is_visible("8 rounds")
+}
+
+test "a sitting is ended only after a yes, and the next starts over with its own forgiven drop" {
+  tab = open_with(["DFFF"])
+  tab.click("End this sitting")
+  tab.click("Keep going")
+  expect up_next(tab) == "Round 4 of 24 is next: 2 diamonds at 28 cm/s."
+  tab.click("End this sitting")
+  tab.click("End it")
+  expect headline(tab) == "Don't blink" and chosen_level(tab) == ["3 diamonds", "12 cm/s"]
+  begin_sitting(tab)
+  for key in ["enter", "escape"] { tab.press(key) }
+
+  expect up_next(tab) == "Round 1 of 24 is next: 2 diamonds at 24 cm/s."
+    and news(tab).contains("forgiven")
+}
+
+test "the question goes if another tab ends the sitting, so that it can't end the next" {
+  (first, second) = (open_with(["F"]), open_quick_game())
+  for tab in [first, second] { tab.click("End this sitting") }
+
+  second.click("End it")
+  expect not first.is_visible("End it")
+}
+
+test "Clear forgets a finished sitting or one that's under way, even with no rounds on the chart" {
+  tab = open_with([each("D", mixed_plays)])
+  before = tab.stored(:local, "sittings")
+  tab.click("Clear")
+  expect tab.has_text(
+    css("dialog"),
+    "every sitting will be forgotten, even a sitting that's under way",
+  )
+  tab.click("Cancel")
+  expect tab.stored(:local, "sittings") == before
+  tab.click("Clear")
+  tab.click("Clear the chart")
+  tab.reload()
+  expect tab.is_visible("Measure me") and not tab.is_visible("Clear")
+}
+
+test "a round from a sitting that has been cleared doesn't count in the next" {
+  set_time_limit(120s)
+  (first, second) = (open_with([""]), open_quick_game())
+  first.click("Start round 1")
+  second.click("Clear")
+  second.click("Clear the chart")
+  begin_sitting(second)
+  second.click("Start round 1")
+  answer(first, 2, 6, 0)
+  expect news(first).contains("counts only as practice") and second.is_visible("Round 1 of 24")
+}
+
+test "sittings that can't be read are set aside with a message, and the rounds are kept" {
+  set_time_limit(120s)
+  message = "Your saved sittings couldn't be read, so the history starts afresh."
+  damaged =
+    each(`{"finished":[{"end`, `{"finished":[{"ended":"2027-01-08T12:00:00Z","sitting":{}}]}`)
+  tab = open_quick_game()
+  tab.store(:local, "logbook", `{"scores":[{"level":{"diamonds":3,"speed":2},"found":3}]}`)
+  tab.store(:local, "sittings", damaged)
+  tab.reload()
+  play(tab, 3, 3, 0)
+  expect tab.texts(css(".unreadable")) == [message] and tab.is_visible("2 rounds")
+  begin_sitting(tab)
+  expect not tab.is_visible(message) and tab.stored(:local, "sittings.unread") == some(damaged)
+}
+
+test "when the browser won't save, the panel says so, and the sitting goes on in this tab" {
+  set_time_limit(120s)
+  tab = open_with([""])
+  tab.set_storage_full(true)
+  play_sitting(tab, "FM")
+  expect tab.has_text(role(:alert), "Your changes couldn't be saved on this device.")
+  expect up_next(tab) == "Round 3 of 24 is next: 6 diamonds at 8 cm/s." and news(tab) == ""
 }
