@@ -34,7 +34,7 @@ pub fn open_game() -> BrowserTab {
   tab
 }
 
-pub fn headline(tab: BrowserTab) -> Text { tab.texts(css(".panel h2"))[0] }
+pub fn headline(tab: BrowserTab) -> Text { tab.texts(css(".panel [role=status] h2"))[0] }
 pub fn detail(tab: BrowserTab) -> Text { tab.texts(css(".panel [role=status] p"))[0] }
 pub fn chosen_level(tab: BrowserTab) -> List<Text> { tab.texts(css("output")) }
 
@@ -110,6 +110,7 @@ pub fn begin_sitting(tab: BrowserTab) {
 }
 
 pub fn news(tab: BrowserTab) -> Text { tab.texts(css(".news")).join(" ") }
+pub fn result_shown(tab: BrowserTab) -> List<Text> { tab.texts(css(".result p, .result li")) }
 pub fn up_next(tab: BrowserTab) -> Text { tab.texts(css(".up-next p")).join(" ") }
 
 // Plays a sitting's next rounds at the levels that the panel gives. F is a full score, and M a miss.

@@ -9,7 +9,7 @@ import ../rules/round { Round }
 import ./controls { StepButton }
 import ./next_round { NextRound }
 import ./review { Review }
-import ./sitting { SittingNews }
+import ./sitting { FreshResult, SittingNews }
 import ./words { diamonds_text, level_text, speed_text }
 
 pub view Panel() {
@@ -25,6 +25,7 @@ pub view Panel() {
     if measuring.is_unreadable {
       <p class="unreadable">"Your saved sittings couldn't be read, so the history starts afresh."</p>
     }
+    <FreshResult/>
     <div role="status">
       <h2>{@words.title}</h2>
       <p>{@words.detail}</p>
@@ -47,6 +48,10 @@ pub view Panel() {
 data Words { title: Text, detail: Text }
 
 fn welcome() -> Words {
+  if measuring.just_finished is not none {
+    return Words { title: "The sitting is over", detail: "Its result is kept in your history." }
+  }
+
   if measuring.is_on {
     return Words {
       title: if game.notice is some(:looked_away) { "You looked away" } else { "Your sitting" },

@@ -4,6 +4,7 @@ import ../game
 import ../measuring
 import ../rules/sitting { Drop, Sitting, round_count }
 import ./controls { StepButton }
+import ./result { SittingResult }
 import ./words { level_text }
 
 pub view MeasureMe() {
@@ -44,6 +45,10 @@ pub view SittingNews() {
     <p class="news">"This round is no longer part of a sitting, so it counts only as practice."</p>
   }
 
+  if measuring.just_finished is some(finished) {
+    <p class="place">"That was the sitting's last round."</p>
+    <FreshDrop sitting={finished}/>
+  }
   sitting = measuring.diary.under_way else return
 
   if measuring.is_own_round_awaited {
@@ -120,4 +125,13 @@ pub view EndSitting() {
   }
 
   <StepButton on.press={@is_asking = true}>"End this sitting"</StepButton>
+}
+
+pub view FreshResult() {
+  if measuring.just_finished is not none and measuring.summaries.first() is some(summary) {
+    <div class="fresh-result">
+      <h2>"Your result"</h2>
+      <SittingResult summary={summary}/>
+    </div>
+  }
 }
