@@ -5,6 +5,7 @@ import ../progress
 import ../rules/coach { Reason }
 import ../rules/level { Level, most_diamonds, top_speed }
 import ./controls { StepButton, Stepper }
+import ./history { History }
 import ./sitting { EndSitting, MeasureMe, NextInSitting }
 import ./words { diamonds_text, speed_text }
 
@@ -24,6 +25,7 @@ pub view NextRound(label: Str) {
   }
   <div class="others">
     if measuring.is_on { <EndSitting/> } else { <MeasureMe/> }
+    <History/>
   </div>
 }
 

@@ -75,3 +75,24 @@ view Findings(report: Report) {
     </g>
   }
 }
+
+// With more numbers than this along the foot, they'd run together.
+const most_counts = 8
+
+// The sittings are given newest first, and drawn with the oldest on the left.
+pub view TrendPlot(summaries: List<Summary>, chosen: Int?) {
+  oldest_first = summaries.reversed()
+  overalls = oldest_first.map(it => "{it.report.overall}").join(", ")
+  points = oldest_first.map(it => {
+    (left + (right - left) * (F64(it.number) - 0.5) / F64(summaries.size), y_of(it.report.overall))
+  })
+
+  <Plot label="A chart of your overall in cm/s, from the first sitting to the last: {overalls}" across="sitting">
+    <polyline class="trend" points={points.map(((x, y)) => "{x},{y}").join(" ")}/>
+    for at, (x, y) in points key at {
+      number = at + 1
+      <circle class.chosen={chosen == number} cx={x} cy={y} r="3"/>
+      if number % points.size.ceil_div(most_counts) == 0 { <Count x={x} count={number}/> }
+    }
+  </Plot>
+}

@@ -1,0 +1,16 @@
+.history { width: min(46rem, 100vw - 1.5rem); max-width: none; }
+header { display: flex; align-items: center; justify-content: space-between; }
+h2 { margin: 0; font-size: 1.55rem; font-weight: 400; }
+h3 { margin: 0 0 0.4rem; color: var(--gold); font-size: 0.72rem; letter-spacing: 0.1em; text-transform: uppercase; }
+p { margin: 0.2rem 0 0.6rem; color: var(--soft); }
+
+.sittings { max-height: max(15rem, 100dvh - 35rem); }
+.plots { display: grid; grid-template-columns: repeat(auto-fit, minmax(min(16rem, 100%), 1fr)); gap: 1rem 2rem; margin-top: 1rem; }
+
+.sittings :global(tr:has([aria-current="true"])) { --row-background: var(--accent); }
+
+/* On a phone each row is a card. Part of a third shows, as a sign that they scroll. */
+@media (max-width: 30rem) {
+  .sittings { max-height: min(24rem, 60dvh); }
+  .sittings :global(tr:has(.row-link)) { padding-inline: 0.5rem; }
+}
