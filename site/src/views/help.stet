@@ -3,6 +3,7 @@ import widgets/dialog
 import widgets/shortcuts
 import ../game
 import ../keys
+import ./sitting { AboutSittings }
 
 // The button is off while the tray moves, since the dialog would cover it.
 pub view Help() {
@@ -30,6 +31,14 @@ pub view Help() {
         <h3>"A tip"</h3>
         <p>
           "Don't chase them one at a time. Rest your eyes between them, and follow the shape that they make."
+        </p>
+        <h3>"Measure me"</h3>
+        <AboutSittings/>
+        <p>
+          "A round reads as its speed, plus 2 cm/s for a full score or minus 2 for a miss, and a drop "
+          "that counts reads 0. Each number's result is the mean of its last six readings, and the "
+          "overall is the mean of the three. It takes 5 cm/s to be better or worse than last time. "
+          "History has every sitting that you've finished."
         </p>
         <h3>"Keys"</h3>
         <shortcuts.Sheet commands={keys.fixed_commands}/>

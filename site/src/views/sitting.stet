@@ -49,6 +49,7 @@ pub view SittingNews() {
     <p class="place">"That was the sitting's last round."</p>
     <FreshDrop sitting={finished}/>
   }
+
   sitting = measuring.diary.under_way else return
 
   if measuring.is_own_round_awaited {

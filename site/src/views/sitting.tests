@@ -122,3 +122,11 @@ test "when the browser won't save, the panel says so, and the sitting goes on in
   expect tab.has_text(role(:alert), "Your changes couldn't be saved on this device.")
   expect up_next(tab) == "Round 3 of 24 is next: 6 diamonds at 8 cm/s." and news(tab) == ""
 }
+
+test "the help explains a sitting, its drops and its result" {
+  tab = open_quick_game()
+  tab.click("How to play")
+  for words in ["24 rounds", "The first drop is forgiven", "last six readings", "History"] {
+    expect tab.has_text(role(:dialog), words)
+  }
+}
