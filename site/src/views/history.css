@@ -4,10 +4,11 @@ h2 { margin: 0; font-size: 1.55rem; font-weight: 400; }
 h3 { margin: 0 0 0.4rem; color: var(--gold); font-size: 0.72rem; letter-spacing: 0.1em; text-transform: uppercase; }
 p { margin: 0.2rem 0 0.6rem; color: var(--soft); }
 
-.sittings { max-height: max(15rem, 100dvh - 35rem); }
-.plots { display: grid; grid-template-columns: repeat(auto-fit, minmax(min(16rem, 100%), 1fr)); gap: 1rem 2rem; margin-top: 1rem; }
-
+/* Half of a sixth row shows, as a sign that they scroll. */
+.sittings { max-height: 16.5rem; }
 .sittings :global(tr:has([aria-current="true"])) { --row-background: var(--accent); }
+
+.plots { display: grid; grid-template-columns: repeat(auto-fit, minmax(min(16rem, 100%), 1fr)); gap: 1rem 2rem; margin-top: 1rem; }
 
 /* On a phone each row is a card. Part of a third shows, as a sign that they scroll. */
 @media (max-width: 30rem) {
