@@ -3,10 +3,10 @@ import json
 import test_tabs { css, wait }
 import ./dealer { Dealer }
 import ./player {
-  KnownDealer, answer, begin_sitting, detail, headline, news, open_quick_game, play_sitting,
-  up_next, wait_for_the_stop,
+  KnownDealer, answer, begin_sitting, detail, headline, news, open_quick_game, open_with,
+  play_sitting, up_next, wait_for_the_stop,
 }
-import ./rules/helpers { diary_of }
+import ./rules/helpers { diary_of, mixed_plays }
 
 with test_tabs, Dealer = KnownDealer {}
 
@@ -124,4 +124,13 @@ test "a tab that slept through another's going on still can't answer late" {
   tab.store(:local, "sittings", moved_on, is_heard: false)
   answer(tab, 2, 6, 0)
   expect tab.stored(:local, "sittings") == moved_on and news(tab) == only_practice
+}
+
+test "no run of clicks, keys and reloads near a sitting's end breaks the page or its saved sittings" {
+  set_time_limit(4m)
+  tab = open_with([mixed_plays, "D" + "F".repeat(22)])
+  tab.set_frame_rate(10)
+  tab.run_random_steps(40)
+  tab.reload()
+  expect tab.is_visible("History") and tab.count(css(".unreadable")) == 0
 }
