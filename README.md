@@ -53,14 +53,25 @@ The rounds above are practice, and their chart is a rough guide. To find out whe
 - Between rounds, **History** lists every finished sitting, newest first. Choose one to see its result. With two or more, a chart shows the overall from sitting to sitting.
 - **Clear** forgets the sittings along with the rounds, even one that's under way.
 
+### Choices that the ticket left open
+
+- A page that has just opened can't tell a reload from a second tab. So an unanswered round is dropped when you go on, and until then the panel says what going on will do. If that was round 24 and its drop counts, going on gives the result.
+- A round that was shown at under 2 cm/s has no practice mark, so its speed is taken as 0. It reads 2 for a full score, and 0 for a miss.
+- The result appears in the tab that finishes the sitting, above the last replay, and stays until another round or sitting starts. After a reload, and in other tabs, it's in the history.
+- A sitting's date is when it finished, in your time zone. "Newest" and "previous" go by the order of finishing, whatever the clock said.
+- During a sitting, the practice chart outlines the sitting's next level, and clicking it does nothing. Afterwards, practice goes on from the last round that was answered.
+- If the saved sittings can't be read, the panel says so until you begin another or press Clear. That copies the old text to the key `sittings.unread`. The practice rounds are saved apart, and aren't affected.
+- If the browser won't save, the panel says so and the sitting goes on in that tab. A reload then goes back to the last save, and the rounds since are lost.
+- A window that's at least 1248 pixels wide and at most 912 high has the practice chart to the left of the tray, where it's in view after a miss. At 1280 by 800, that makes the tray about a quarter smaller than it would be.
+
 ## Choices that the brief left open
 
 - Your *limit* for a number of diamonds is the fastest speed at which you found them all in at least half of your rounds. One full score can set it, until more rounds at that speed outvote it, though a blind guess finds a single diamond one time in 16.
 - Pieces are *separate* when their middles are 56 mm apart, which leaves more than 2 cm between them.
-- A round counts once it's answered. One that's stopped, reloaded, or hidden in another tab while it moves doesn't count, so a player who stops whenever they lose track will chart only their successes.
+- A practice round counts once it's answered. One that's stopped, reloaded, or hidden in another tab while it moves doesn't count, so a player who stops whenever they lose track will chart only their successes.
 - On a slow screen, the swirl is held back wherever two pieces would otherwise seem to swap. At 24 frames a second or more, that costs under 1% of the speed in tests. At 40 cm/s a swirl takes about 5% longer at 20 frames a second, and nearly twice as long at 10. Below 10, every round is slowed. A slowed round counts at the chart's speed that's nearest to its average on the screen, and its result says so. A freeze lowers that average too, and under 2 cm/s a round gets no mark. The next level is still suggested from the speed that was set.
 - A replay isn't held back on a slow screen. At 40 cm/s and 20 frames a second or fewer, two pieces can seem to swap in it. Every diamond and every pick carries its letter there, so only the other cubes can be mixed up.
-- Your rounds and the sound setting are kept in this browser, and nothing is sent anywhere.
+- Your rounds, your sittings and the sound setting are kept in this browser, and nothing is sent anywhere.
 - If the saved rounds can't be read, the chart starts afresh, and the panel says so until a new round is saved. That save copies the old text to the key `logbook.unread`.
 - With sound on, the audio is started or woken within the click or key press that starts a round, or that turns sound on. Safari is said to need that, but it's untried.
 - If your device asks for less motion, the tray is still until you start a round.
@@ -88,6 +99,19 @@ These are proved too:
 - A limit is the fastest speed, as it was shown, at which you found every diamond in at least half of your rounds, and at least once. **Clear** acts only after a yes. Saving the rounds and drawing the chart are only tested.
 - After a miss, the suggested level is slower or has fewer diamonds, unless it's the easiest of all. After a full score it's faster or has more diamonds, unless it's at the top speed. It adds a diamond only at a speed that you've matched or beaten with the last round's number, going by the speeds that were set. That this finds a steady player's limits within 31 rounds is only tested.
 
+### The rules of a sitting
+
+All tabs share one saved *diary* of sittings, in which a round is noted as it's dealt.
+
+| Rule | What's proved | What's only tested |
+|-|-|-|
+| A finished sitting has exactly eight rounds for each number of diamonds. | It has 24, with 2, 4 and 6 diamonds in turn, each set at the speed that the rules above give. That holds for one that's read from storage too. | That the tray plays the level that the diary gives. |
+| No round counts twice, and only one that was dealt goes uncounted. | An answer or a drop counts exactly when the diary is waiting for that dealing, and it then waits no longer. Any other changes nothing. Dealing drops a round that's still unanswered. The first drop is forgiven, and each later one counts. Ending a sitting early takes a yes, and leaves no result. | That the page tells the diary of each dealing, answer, stop and hiding, gives each dealing a new id, and saves each change, through reloads and in two tabs. What the panel says of a drop. |
+| Results come from a sitting's own rounds, and never change. | Nothing that the diary does changes or removes a finished sitting. **Clear** replaces the whole diary, after a yes. The readings, results, ranges and overall are as given above, from that sitting's rounds alone. The history has each finished sitting once, newest first, paired with the one before it. It takes 5 cm/s to be better or worse. | The number of drops, which way round the pair is compared, and all of the words and charts. |
+| A sitting's round keeps every rule of the tray. | It's dealt and answered by the same two functions as a practice round, so all that's proved of a round above holds for it. | The tests of the tray play practice rounds. |
+
+A browser has no lock on its storage, so if two tabs change a sitting within a few milliseconds of each other, one change can be lost. A browser that's killed can lose its last minute of saves.
+
 ### Where the proofs stop
 
 - **They rest on three checks that run in every round.** Nothing is proved of the physics. A move that it proposes is dropped if it's a jump, or leads into another piece or off the tray. Filming goes on until a frame is clear. Each step on the screen is shortened until no piece is in doubt.
@@ -95,14 +119,14 @@ These are proved too:
 - **The diamonds are kept by round.stet.** Each of its methods that tells makes its callers prove that it's the time to ask. A new one would need the same `proved require`. The two functions that start and check a round, in game.stet, are trusted not to pass on what they could learn. Someone with the browser's debugger can still look.
 - **They're about calls that return,** and those about the page assume Stet's experimental model of pages.
 
-Page tests play whole rounds by pointer and by keyboard, and read back the words, the chart, the list's scrolling and the canvas's pixels, including the replay's letters and what shows through a napkin. They check which sounds are asked for and when the audio is woken, but nobody has listened to it.
+Page tests play whole rounds by pointer and by keyboard, and a whole sitting by pointer, and read back the words, the chart, the list's scrolling and the canvas's pixels, including the replay's letters and what shows through a napkin. They check which sounds are asked for and when the audio is woken, but nobody has listened to it.
 
 ## The code
 
 It's all in site/src.
 
-- rules/ has no vars or views, and holds nearly every claim. Start with layout.stet, film.stet and round.stet. The claims about the whole page are in app.stet.
+- rules/ has no vars or views, and holds nearly every claim. Start with layout.stet, film.stet and round.stet, and for sittings with sitting.stet, diary.stet and report.stet. The claims about the whole page are in app.stet.
 - paint/ draws a scene on the 2D canvas.
-- game.stet, progress.stet, keys.stet and sound.stet hold the state, and views/ has the markup.
+- game.stet, progress.stet, measuring.stet, keys.stet and sound.stet hold the state, and views/ has the markup.
 
-Of Stet's parts, the page uses the look, icons, notices, dialog, tooltips and shortcuts. It leaves out toasts, since a notice belongs in the panel and shouldn't pop up beside a moving tray. It leaves out extra/data_table too, since the encounters are a list of buttons in order of time, with no columns to sort and one choice that filters the tray as well. That choice is the look's segmented buttons, and not tabs, since it has no panel of its own.
+Of Stet's parts, the page uses the look, icons, notices, dialog, tooltips and shortcuts, and extra/data_table for the history. It leaves out toasts, since a notice belongs in the panel and shouldn't pop up beside a moving tray. The encounters aren't a table, since they're a list of buttons in order of time, with no columns to sort and one choice that filters the tray as well. That choice is the look's segmented buttons, and not tabs, since it has no panel of its own.

@@ -113,7 +113,8 @@ pub fn news(tab: BrowserTab) -> Text { tab.texts(css(".news")).join(" ") }
 pub fn result_shown(tab: BrowserTab) -> List<Text> { tab.texts(css(".result p, .result li")) }
 pub fn up_next(tab: BrowserTab) -> Text { tab.texts(css(".up-next p")).join(" ") }
 
-// Plays a sitting's next rounds at the levels that the panel gives. F is a full score, and M a miss.
+// Plays a sitting's next rounds at the levels that the panel gives. F is a full score, and M a
+// miss.
 pub fn play_sitting(tab: BrowserTab, plays: Str) {
   for letter in plays.replace(" ", "").chars {
     [.., diamonds, speed] = up_next(tab).words().list().filter_map(word => word.to_int())

@@ -23,7 +23,9 @@ pub view Panel() {
       <p class="unreadable">"Your saved rounds couldn't be read, so the chart starts afresh."</p>
     }
     if measuring.is_unreadable {
-      <p class="unreadable">"Your saved sittings couldn't be read, so the history starts afresh."</p>
+      <p class="unreadable">
+        "Your saved sittings couldn't be read, so the history starts afresh."
+      </p>
     }
     <FreshResult/>
     <div role="status">

@@ -18,7 +18,14 @@ view Plot(label: Str, across: Str, children: view()) {
   <svg viewBox="0 0 {right} {bottom + 36.0}" role="img" aria-label={label}>
     <text class="unit" x="0" y="10">"cm/s"</text>
     for speed in 0..top_reading by 10 {
-      <line class="rule" class.axis={speed == 0} x1={left} x2={right} y1={y_of(speed)} y2={y_of(speed)}/>
+      <line
+        class="rule"
+        class.axis={speed == 0}
+        x1={left}
+        x2={right}
+        y1={y_of(speed)}
+        y2={y_of(speed)}
+      />
       <text class="speed" x={left - 8.0} y={y_of(speed) + 4.0}>"{speed}"</text>
     }
     <text class="unit count" x={(left + right) / 2.0} y={bottom + 33.0}>{across}</text>
@@ -87,7 +94,10 @@ pub view TrendPlot(summaries: List<Summary>, chosen: Int?) {
     (left + (right - left) * (F64(it.number) - 0.5) / F64(summaries.size), y_of(it.report.overall))
   })
 
-  <Plot label="A chart of your overall in cm/s, from the first sitting to the last: {overalls}" across="sitting">
+  <Plot
+    label="A chart of your overall in cm/s, from the first sitting to the last: {overalls}"
+    across="sitting"
+  >
     <polyline class="trend" points={points.map(((x, y)) => "{x},{y}").join(" ")}/>
     for at, (x, y) in points key at {
       number = at + 1
