@@ -8,6 +8,7 @@ import ./keys
 import ./measuring
 import ./paint/picture { paint_scene }
 import ./progress
+import ./rules/diary { Diary }
 import ./rules/round { Round }
 import ./rules/scene { Scene }
 import ./sound
@@ -39,6 +40,7 @@ claim never uses measuring.record except [game.answer]
 claim before progress.clear() { dialog.confirm returned true }
 claim before measuring.clear() { dialog.confirm returned true }
 claim before measuring.abandon() { dialog.confirm returned true }
+claim never uses Diary.abandon except [measuring.abandon]
 
 view Page() {
   <main class="game dark" on.keydown={keys.press(event)}>
