@@ -30,6 +30,20 @@ Enter starts a round or checks your picks, Escape stops a swirl, and R plays the
 - Neither control moves the replay's time, or starts or stops it.
 - As the replay plays, the list scrolls to the last row whose time has come. The page and the focus stay where they are. You can scroll it yourself until the next row's time comes, and scrubbing doesn't scroll it.
 
+### Taking a round back
+
+If a finger slipped or a blind guess came off, press **Take it back**. It's offered once your picks are checked, until you start another round or reload.
+
+- It asks no question. The round is forgotten, so the count of rounds, the marks and the limits are what they would be without it. That's saved, and other tabs show it too.
+- It removes that one round, once, and never any other, whatever has been played or cleared in another tab. The rounds that remain keep their scores and their order.
+- The level that the round was set at is offered again, for a fresh deal, and you can change it as usual. After a reload, the suggestion comes from the rounds that remain.
+- The panel says that the round was taken back. Its score and replay stay on show, and a replay that's playing carries on. There's no redo, and no reaching back to an earlier round.
+- **A round that counts in a sitting can't be taken back,** and the panel says so. The ticket doesn't mention sittings, whose rules come first: no round that was dealt goes uncounted, and a result never changes. The round keeps its practice mark too.
+- A late answer counts only as practice, so it can be taken back, though its drop stands. So can the round on the tray once its sitting has been ended early.
+- If you begin a sitting with a practice round still on the tray, you can take that round back. The sitting's level stays on offer.
+- Once **Clear** has forgotten the round, in any tab, the panel says that there's nothing left to take back.
+- If the browser won't save, the panel says so, and a round that had been saved comes back after a reload.
+
 ## Measure me
 
 The rounds above are practice, and their chart is a rough guide. To find out whether you're improving, press **Measure me** between rounds, and begin a *sitting*.
