@@ -4,8 +4,8 @@ import ./level { DiamondCount, Level, ShownSpeed, Speed, most_diamonds, top_spee
 import ./round { Round }
 
 // `level` is the one that was set. If the screen couldn't keep up with it, `slowed_to` is the speed
-// that was shown.
-pub data Score { level: Level, found: Int, slowed_to: ShownSpeed? = none }
+// that was shown. `id` tells a saved round from others with the same score, and old ones have none.
+pub data Score { level: Level, found: Int, slowed_to: ShownSpeed? = none, id: Text? = none }
   where 0 <= found <= level.diamonds
 
 pub Score is Json
@@ -36,6 +36,32 @@ pub fn Score.is_clean(self) -> Bool { @found == @level.diamonds }
 // The oldest round comes first.
 pub data Logbook { scores: List<Score> = [] }
 pub Logbook is Json
+
+pub fn Logbook.add(edit self, score: Score, id: Text) {
+  claim @scores == old @scores + [Score { ..score, id }]
+
+  @scores.push(Score { ..score, id })
+}
+
+pub fn Logbook.has(self, id: Text) -> Bool { @scores.any(score => score.id == id) }
+
+// Returns false if the round has gone already.
+pub fn Logbook.take_back(edit self, id: Text) -> Bool {
+  claim result == any score in old @scores { score.id == id }
+  claim if result { @scores.size == old @scores.size - 1 } else { identical(self, old self) }
+
+  // It's as if the round had never been played, so a second try finds nothing to take.
+  claim if (old @scores).count(it => it.id == id) <= 1 {
+    @scores == (old @scores).filter(it => it.id != id)
+  }
+
+  // No other round is lost, changed or moved.
+  claim @scores.filter(it => it.id != id) == (old @scores).filter(it => it.id != id)
+
+  at = @scores.find_last_where(score => score.id == id) else return false
+  _ = @scores.remove(at)
+  true
+}
 
 pub data Tally { clean: Int, played: Int }
 

@@ -1,4 +1,4 @@
-import ./helpers { logbook_of }
+import ./helpers { logbook_of, score_at }
 
 test "a limit is the fastest speed at which at least half of the rounds were clean" {
   logbook = logbook_of([
@@ -25,4 +25,49 @@ test "a slowed round counts at the speed that was shown, and one that has no not
   )
 
   expect logbook.limits() == [Level { diamonds: 2, speed: 5 }, Level { diamonds: 3, speed: 9 }]
+}
+
+test "a round is taken back from among its twins, and from beside those saved without an id" {
+  twin = `{"level":{"diamonds":3,"speed":3},"found":3}`
+  var logbook = json.decode<Logbook>(`{"scores":[` + twin + `]}`)
+  for id in ["a", "b", "c"] { logbook.add(json.decode<Score>(twin), id) }
+
+  var reopened = json.decode<Logbook>(json.encode(logbook))
+  expect reopened.take_back("b") and not reopened.take_back("b") and not reopened.take_back("")
+  expect reopened.scores.map(score => score.id else "old") == ["old", "a", "c"]
+}
+
+type Tab = Int where 0 <= it < 3
+type Step = play(Tab, Level, Bool) | take_back(Tab) | clear
+
+test "whatever three tabs do, the logbook has just the rounds that still stand" (
+  steps: List<Step>,
+) {
+  var logbook = Logbook {}, on_tray = Map<Tab, Int>()
+
+  // Each round is known by its step, and is never moved once it's here.
+  var played = Map<Int, Score>(), forgotten = Set<Int>()
+  for at, step in steps {
+    match step {
+      :play(tab, level, is_full) => {
+        played[at] = score_at(level, is_full)
+        on_tray[tab] = at
+        logbook.add(score_at(level, is_full), "{at}")
+      }
+      :take_back(tab) => if on_tray.get(tab) is some(own) {
+        expect logbook.take_back("{own}") == forgotten.add(own)
+      }
+      :clear => {
+        logbook = Logbook {}
+        forgotten = Set.of(played.keys())
+      }
+    }
+
+    var standing = List<Score>()
+    for own, score in played {
+      if not forgotten.has(own) { standing.push(Score { ..score, id: "{own}" }) }
+    }
+
+    expect logbook.scores == standing
+  }
 }
