@@ -9,6 +9,7 @@ import ./measuring
 import ./paint/picture { paint_scene }
 import ./progress
 import ./rules/diary { Diary }
+import ./rules/logbook { Logbook }
 import ./rules/round { Round }
 import ./rules/scene { Scene }
 import ./sound
@@ -35,6 +36,9 @@ claim never uses Round.new except [game.start]
 // Only checking the picks adds a score to the chart or a sitting, so no control of a replay can.
 claim never uses progress.record except [game.answer]
 claim never uses measuring.record except [game.answer]
+
+// Nothing else can take a round back, so none goes without being on offer.
+claim never uses Logbook.take_back except [progress.take_back]
 
 // The chart and the sittings are wiped, and a sitting is ended early, only after a yes.
 claim before progress.clear() { dialog.confirm returned true }

@@ -40,6 +40,7 @@ fn put_on_tray(take next: Round?) {
   @round = next
   @replay = none
   @notice = none
+  progress.leave_round()
 }
 
 pub fn start() {

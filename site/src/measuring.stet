@@ -11,6 +11,9 @@ live saved = storage.slot("sittings", Diary())
 // The round on this tab's tray, if a sitting dealt it and hasn't counted it.
 var own_deal: Deal? = none
 
+// Whether a sitting has counted the answer to the round on this tab's tray.
+pub var is_own_round_counted = false
+
 // When this tab last dealt, answered or dropped a sitting's round, unless it has practiced since.
 var acted_at: Moment? = none
 
@@ -46,12 +49,14 @@ pub fn go_on() -> Level? {
 
 pub fn record(score: Score) {
   (deal, now) = (@own_deal else return, act_now())
-  if @saved.change(diary => diary.answer(deal, score, now)) { @own_deal = none }
+  @is_own_round_counted = @saved.change(diary => diary.answer(deal, score, now))
+  if @is_own_round_counted { @own_deal = none }
 }
 
 // Call this as a round leaves the tray. If the sitting is still waiting for it, that's a drop.
 pub fn leave_round() {
   @acted_at = none
+  @is_own_round_counted = false
   (deal, now) = (@own_deal else return, act_now())
   @saved.change(diary => diary.drop_round(deal, now))
   @own_deal = none

@@ -37,6 +37,9 @@ pub fn open_game() -> BrowserTab {
 pub fn headline(tab: BrowserTab) -> Text { tab.texts(css(".panel [role=status] h2"))[0] }
 pub fn detail(tab: BrowserTab) -> Text { tab.texts(css(".panel [role=status] p"))[0] }
 pub fn chosen_level(tab: BrowserTab) -> List<Text> { tab.texts(css("output")) }
+pub fn reason(tab: BrowserTab) -> Text { tab.texts(css(".reason"))[0] }
+pub fn upshot_of(tab: BrowserTab) -> Text { tab.texts(css(".upshot"))[0] }
+pub fn cell(tip: Str) -> Text { css(".cell[data-tip^='{tip}']") }
 
 // The color at a spot, or this many millimeters to the right of it and below it.
 pub fn color_at(tab: BrowserTab, spot: Spot, right: F64 = 0.0, down: F64 = 0.0) -> TestColor {

@@ -1,4 +1,5 @@
 // The player's saved rounds, and the level that's next in practice.
+import page
 import storage
 import ./measuring
 import ./rules/coach { advise }
@@ -11,10 +12,26 @@ live saved = storage.slot("logbook", Logbook {})
 // The player's own choice overrides the advice for one round.
 var chosen_level: Level? = none
 
+// The round on this tab's tray, once it's answered. Other tabs may play and clear meanwhile, so
+// neither its place in the logbook nor its score would tell which it is.
+data OwnRound { id: Text, level: Level, is_taken_back: Bool = false }
+var own_round: OwnRound? = none
+
 pub live logbook = @saved.value
 pub live is_unreadable = @saved.is_unreadable
 pub live advice = advise(@logbook)
 pub live next_level = @chosen_level else @advice.level
+
+// Whether that round can be taken back, and if not, why.
+pub type Offer = open | in_sitting | cleared | taken_back(Level)
+
+pub live offer: Offer? = match @own_round {
+  none => none
+  some(own) if own.is_taken_back => :taken_back(own.level)
+  some(own) if not @logbook.has(own.id) => :cleared
+  some(_) if measuring.is_own_round_counted => :in_sitting
+  some(_) => :open
+}
 
 // A sitting sets its own levels.
 pub fn choose_level(level: Level) {
@@ -24,11 +41,24 @@ pub fn choose_level(level: Level) {
 pub fn record(round: Round) {
   proved require round.phase() == :answered
 
-  score = score_of(round)
-  @saved.change(logbook => logbook.scores.push(score))
+  (score, id) = (score_of(round), page.uuid())
+  @saved.change(logbook => logbook.add(score, id))
   measuring.record(score)
+  @own_round = OwnRound { id, level: score.level }
   @chosen_level = none
 }
+
+pub fn take_back() {
+  if @offer is not some(:open) { return }
+  own = @own_round else return
+
+  // This tab may not have heard yet that another has cleared it.
+  if not @saved.change(logbook => logbook.take_back(own.id)) { return }
+  @own_round = OwnRound { ..own, is_taken_back: true }
+  @chosen_level = own.level
+}
+
+pub fn leave_round() { @own_round = none }
 
 pub fn clear() {
   @saved.set(Logbook {})

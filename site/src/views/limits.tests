@@ -2,7 +2,8 @@ import json
 import test_tabs { BrowserTab, css, role }
 import ../dealer { Dealer }
 import ../player {
-  KnownDealer, chosen_level, detail, open_game, play, play_picking, wait_for_the_stop,
+  KnownDealer, cell, chosen_level, detail, open_game, play, play_picking, reason, upshot_of,
+  wait_for_the_stop,
 }
 import ../rules/helpers { logbook_of }
 
@@ -14,10 +15,6 @@ fn open_after(rounds: [(Int, Int, Int)]) -> BrowserTab {
   tab.store(:local, "logbook", json.encode(logbook_of(rounds)))
   tab
 }
-
-fn cell(tip: Str) -> Text { css(".cell[data-tip^='{tip}']") }
-fn upshot_of(tab: BrowserTab) -> Text { tab.texts(css(".upshot"))[0] }
-fn reason(tab: BrowserTab) -> Text { tab.texts(css(".reason"))[0] }
 
 test "an empty chart has no marks, and nothing to clear" {
   tab = open_game()

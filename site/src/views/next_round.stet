@@ -33,7 +33,9 @@ view NextInPractice(label: Str) {
   live level = progress.next_level
 
   <p class="reason">
-    if @level == progress.advice.level {
+    if progress.offer is some(:taken_back(level)) and level == @level {
+      "Next, the same level again."
+    } else if @level == progress.advice.level {
       {explain(progress.advice.reason)}
     } else {
       "Next, a level of your own."

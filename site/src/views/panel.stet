@@ -10,6 +10,7 @@ import ./controls { StepButton }
 import ./next_round { NextRound }
 import ./review { Review }
 import ./sitting { FreshResult, SittingNews }
+import ./take_back { TakeBack }
 import ./words { diamonds_text, level_text, speed_text }
 
 pub view Panel() {
@@ -40,6 +41,7 @@ pub view Panel() {
       </StepButton>
       some(:picking) => if game.round is some(round) { <Picks round={round}/> }
       some(:answered) => {
+        <TakeBack/>
         if game.replay is some(replay) { <Review replay={replay}/> }
         <NextRound label="Next round"/>
       }
@@ -87,17 +89,18 @@ fn words_for(round: Round) -> Words {
   detail = match round.phase() {
     :dropping | :swirling => "{level_text(round.level)}."
     :picking => picking_hint(round)
-    :answered => how_it_counts(round.level, round.speed_shown())
+    :answered => how_it_counts(round.level, round.speed_shown(), is_taken_back: progress.offer is some(:taken_back(_)))
   }
 
   Words { title, detail }
 }
 
-fn how_it_counts(level: Level, shown: ShownSpeed) -> Text {
+fn how_it_counts(level: Level, shown: ShownSpeed, is_taken_back: Bool = false) -> Text {
   if shown == level.speed { return "{level_text(level)}." }
   too_fast = "This screen couldn't keep up with {speed_text(level.speed)}"
   speed = Speed.of(shown) else return "{too_fast}, so the round has no mark on your chart."
-  "{too_fast}, so the round counts as {level_text(Level { ..level, speed })}."
+  counts = if is_taken_back { "counted" } else { "counts" }
+  "{too_fast}, so the round {counts} as {level_text(Level { ..level, speed })}."
 }
 
 expect how_it_counts(Level { diamonds: 2, speed: 1 }, 0)

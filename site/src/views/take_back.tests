@@ -1,0 +1,145 @@
+import test_tabs { BrowserTab, css, wait }
+import ../dealer { Dealer }
+import ../player {
+  KnownDealer, cell, chosen_level, detail, headline, open_game, open_quick_game, open_with, play,
+  play_picking, play_sitting, reason, upshot_of,
+}
+import ../rules/helpers { mixed_plays }
+
+with test_tabs, Dealer = KnownDealer {}
+
+const taken_back = "This round was taken back."
+const not_in_a_sitting = "A sitting's round can't be taken back."
+const empty_chart = "How many can you follow, and how fast? Each round adds a mark."
+
+fn offer(tab: BrowserTab) -> Text { tab.texts(css(".take-back")).join(" ") }
+fn rounds(tab: BrowserTab) -> Text { tab.texts(css(".rounds")).join(" ") }
+
+// The marked cells, from the fewest diamonds and the slowest.
+fn marks(tab: BrowserTab) -> List<Text> {
+  List.filled_by(tab.count(css(".cell:has(path)")), at => {
+    tab.attribute(css(":nth-child({at + 1} of .cell:has(path))"), "data-tip") else "no tip"
+  })
+}
+
+test "a round that's taken back leaves the chart, and its score stays on show" {
+  set_time_limit(120s)
+  tab = open_game()
+  play(tab, 3, 3, 0)
+  expect offer(tab) == "Take it back" and rounds(tab) == "1 round"
+  tab.click("Take it back")
+  expect rounds(tab) == "" and marks(tab).is_empty() and upshot_of(tab) == empty_chart
+  expect chosen_level(tab) == ["3 diamonds", "12 cm/s"]
+  expect headline(tab) == "You found all 3" and offer(tab) == taken_back
+
+  tab.click("Faster")
+  expect chosen_level(tab) == ["3 diamonds", "16 cm/s"]
+    and reason(tab) == "Next, a level of your own."
+}
+
+test "the level is offered again, for a new deal" {
+  set_time_limit(120s)
+  tab = open_game()
+  play(tab, 3, 3, 0)
+  play(tab, 3, 4, 1)
+  expect chosen_level(tab) == ["4 diamonds", "8 cm/s"]
+  tab.click("Take it back")
+  expect rounds(tab) == "1 round"
+    and marks(tab) == ["3 diamonds at 12 cm/s: all found in 1 of 1 round"]
+  expect chosen_level(tab) == ["3 diamonds", "16 cm/s"]
+    and reason(tab) == "Next, the same level again."
+
+  play(tab, 3, 4, 0)
+  expect Dealer.seeds.calls.size == 3 and offer(tab) == "Take it back"
+  expect rounds(tab) == "2 rounds" and upshot_of(tab) == "You can follow 3 diamonds at 16 cm/s."
+  expect chosen_level(tab) == ["3 diamonds", "20 cm/s"]
+}
+
+test "a lucky limit goes, and after a reload the suggestion comes from the rounds that remain" {
+  set_time_limit(120s)
+  tab = open_quick_game()
+  play(tab, 3, 3, 0)
+  tab.click(cell("1 diamond at 40 "))
+  play(tab, 1, 10, 0)
+  expect upshot_of(tab) == "You can follow 1 diamond at 40 cm/s, or 3 at 12 cm/s."
+  tab.click("Take it back")
+  expect upshot_of(tab) == "You can follow 3 diamonds at 12 cm/s."
+  expect chosen_level(tab) == ["1 diamond", "40 cm/s"]
+  tab.reload()
+  expect rounds(tab) == "1 round" and chosen_level(tab) == ["3 diamonds", "16 cm/s"]
+  expect offer(tab) == ""
+}
+
+test "a double click takes back one round, and starts none" {
+  set_time_limit(120s)
+  tab = open_quick_game()
+  for mistakes in [0, 1, 1] {
+    tab.click(cell("2 diamonds at 20 "))
+    play(tab, 2, 5, mistakes)
+  }
+
+  expect upshot_of(tab) == "No limit yet. Try a slower tray, or fewer diamonds."
+  tab.double_click("Take it back")
+  expect rounds(tab) == "2 rounds" and upshot_of(tab) == "You can follow 2 diamonds at 20 cm/s."
+  expect headline(tab) == "You found 1 of 2" and chosen_level(tab) == ["2 diamonds", "20 cm/s"]
+}
+
+test "a slowed round's mark goes, and the speed that was set is offered" {
+  set_time_limit(120s)
+  tab = open_game()
+  tab.click(cell("2 diamonds at 40 "))
+  play(tab, 2, 10, 0)
+  expect marks(tab) == ["2 diamonds at 24 cm/s: all found in 1 of 1 round"]
+  tab.click("Take it back")
+  expect marks(tab).is_empty() and chosen_level(tab) == ["2 diamonds", "40 cm/s"]
+  expect detail(tab)
+    == "This screen couldn't keep up with 40 cm/s, so the round counted as 2 diamonds at 24 cm/s."
+}
+
+test "a replay carries on, with the same diamond and encounters" {
+  set_time_limit(120s)
+  tab = open_game()
+  play_picking(tab, "A B M")
+  tab.click("Follow N")
+  tab.click("Slow motion")
+  tab.click("Replay")
+  wait(2s)
+  review = css(".verdicts, .follow [aria-pressed=true], .panel h3, .encounters li")
+  (shown, time) = (tab.texts(review), tab.value("Time in the replay").to_int() else panic("a time"))
+  expect shown[..2] == ["Lost: D, N, P Only ice: A, B, M", "N"] and time > 0
+
+  tab.click("Take it back")
+  expect tab.value("Time in the replay") == "{time}" and rounds(tab) == ""
+  wait(1s)
+  expect tab.value("Time in the replay") == "{time + 1000}" and tab.texts(review) == shown
+}
+
+test "starting another round or reloading ends the offer, and the round stays" {
+  set_time_limit(120s)
+  tab = open_game()
+  play(tab, 3, 3, 0)
+  if each(false, true) {
+    tab.reload()
+  } else {
+    tab.click("Next round")
+    expect offer(tab) == ""
+    tab.click("Stop this round")
+  }
+
+  expect offer(tab) == "" and rounds(tab) == "1 round"
+}
+
+test "a round that counts in a sitting can't be taken back, and the next in practice can" {
+  set_time_limit(120s)
+  tab = open_with([mixed_plays[..mixed_plays.size - 2]])
+  for _ in 0..2 {
+    play_sitting(tab, "F")
+    expect offer(tab) == not_in_a_sitting
+  }
+
+  expect tab.is_visible("Your result")
+  tab.click(cell("3 diamonds at 12 "))
+  play(tab, 3, 3, 0)
+  tab.click("Take it back")
+  expect rounds(tab) == "2 rounds"
+}
