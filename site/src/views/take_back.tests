@@ -1,14 +1,16 @@
-import test_tabs { BrowserTab, css, wait }
+import json
+import test_tabs { BoundingBox, BrowserTab, css, open_blank_tab, wait }
 import ../dealer { Dealer }
 import ../player {
   KnownDealer, cell, chosen_level, detail, headline, open_game, open_quick_game, open_with, play,
-  play_picking, play_sitting, reason, upshot_of,
+  play_picking, play_sitting, reason, upshot_of, wait_for_the_stop,
 }
-import ../rules/helpers { mixed_plays }
+import ../rules/helpers { logbook_of, mixed_plays }
 
 with test_tabs, Dealer = KnownDealer {}
 
 const taken_back = "This round was taken back."
+const nothing_left = "There's nothing left to take back."
 const not_in_a_sitting = "A sitting's round can't be taken back."
 const empty_chart = "How many can you follow, and how fast? Each round adds a mark."
 
@@ -142,4 +144,120 @@ test "a round that counts in a sitting can't be taken back, and the next in prac
   play(tab, 3, 3, 0)
   tab.click("Take it back")
   expect rounds(tab) == "2 rounds"
+}
+
+test "each tab takes back its own round, whatever the other has played since" {
+  set_time_limit(120s)
+  (first, second) = (open_game(), open_game())
+  play(first, 3, 3, 0)
+  play(second, 3, 4, 1)
+  first.click("Take it back")
+  for tab in [first, second] {
+    expect rounds(tab) == "1 round" and upshot_of(tab).starts_with("No limit yet.")
+    expect marks(tab) == ["3 diamonds at 16 cm/s: all found in 0 of 1 round"]
+  }
+
+  second.click("Take it back")
+  for tab in [first, second] {
+    expect upshot_of(tab) == empty_chart and offer(tab) == taken_back
+  }
+}
+
+test "a round that another tab has cleared isn't mistaken for its twin" {
+  set_time_limit(120s)
+  (first, second) = (open_game(), open_game())
+  play(first, 3, 3, 0)
+  second.click("Clear")
+  second.click("Clear the chart")
+  play(second, 3, 3, 0)
+  expect offer(first) == nothing_left and offer(second) == "Take it back"
+  for tab in [first, second] {
+    expect rounds(tab) == "1 round" and upshot_of(tab) == "You can follow 3 diamonds at 12 cm/s."
+  }
+}
+
+test "a tab that slept through a Clear and a twin round takes nothing back" {
+  set_time_limit(120s)
+  tab = open_game()
+  play(tab, 3, 3, 0)
+  twin = `{"scores":[{"level":{"diamonds":3,"speed":3},"found":3,"id":"another tab's"}]}`
+  tab.store(:local, "logbook", twin, is_heard: false)
+  tab.click("Take it back")
+  expect offer(tab) == nothing_left and rounds(tab) == "1 round"
+  expect tab.stored(:local, "logbook") == twin
+}
+
+test "rounds that were saved without ids open, and are left just as they were" {
+  set_time_limit(120s)
+  tab = open_game()
+  tab.store(
+    :local,
+    "logbook",
+    `{"scores":[{"level":{"diamonds":3,"speed":3},"found":3},`
+      + `{"level":{"diamonds":3,"speed":2},"found":3}]}`,
+  )
+  tab.reload()
+  expect rounds(tab) == "2 rounds" and offer(tab) == ""
+  play(tab, 3, 3, 0)
+  tab.click("Take it back")
+  expect tab.stored(:local, "logbook") == json.encode(logbook_of([(3, 3, 3), (3, 2, 3)]))
+}
+
+test "if the browser won't save, the round is taken back until a reload" {
+  set_time_limit(120s)
+  was_saved = each(false, true)
+  tab = open_game()
+  tab.set_storage_full(not was_saved)
+  play(tab, 3, 3, 0)
+  tab.set_storage_full(true)
+  tab.click("Take it back")
+  expect offer(tab) == taken_back and rounds(tab) == ""
+  expect tab.has_text(css("#panel"), "couldn't be saved")
+  tab.reload()
+  expect rounds(tab) == if was_saved { "1 round" } else { "" }
+}
+
+test "a double click on Check my picks doesn't take the round back" {
+  set_time_limit(120s)
+  tab = open_game()
+  tab.click(cell("1 diamond at 40 "))
+  tab.click("Drop the diamonds")
+  wait_for_the_stop(tab)
+  tab.press("a")
+
+  // A slowed round's longer words push the one button down to where the other was.
+  tab.resize(1280, 960)
+  check = tab.bounding_box("Check my picks")
+  tab.point_at("Check my picks", 40.0, 3.0)
+  tab.double_click("Check my picks")
+  expect rounds(tab) == "1 round"
+  pointer = BoundingBox { x: check.x + 40.0, y: check.y + 3.0, width: 1.0, height: 1.0 }
+  expect tab.bounding_box("Take it back").overlaps(pointer)
+}
+
+test "the keyboard can take a round back, and then go on" {
+  set_time_limit(120s)
+  tab = open_game()
+  play(tab, 3, 3, 0)
+  tab.press_in("Take it back", each("enter", "space"))
+  expect offer(tab) == taken_back and rounds(tab) == ""
+  tab.press("enter")
+  expect headline(tab) == "Watch for the glint" and detail(tab) == "3 diamonds at 12 cm/s."
+}
+
+test "a finger or a pointer can take a round back, and no control slides into the button's place" {
+  set_time_limit(120s)
+  (width, height, has_touch) = each((360, 640, true), (900, 600, false), (1280, 800, false))
+  tab = open_blank_tab()
+  if has_touch { tab.add_touch_screen() }
+  tab.resize(width, height)
+  tab.visit("/")
+  tab.set_frame_rate(10)
+  play(tab, 3, 3, 1)
+  tab.hover("Take it back")
+  controls = css(".take-back, .transport")
+  before = tab.bounding_boxes(controls)
+  if has_touch { tab.tap("Take it back") } else { tab.click("Take it back") }
+  expect offer(tab) == taken_back and tab.bounding_boxes(controls) == before
+  expect not tab.overflows_horizontally(css("html"))
 }
