@@ -11,8 +11,8 @@ live saved = storage.slot("sittings", Diary())
 // The round on this tab's tray, if a sitting dealt it and hasn't counted it.
 var own_deal: Deal? = none
 
-// Whether a sitting has counted the answer to the round on this tab's tray.
-pub var is_own_round_counted = false
+// The sitting that counts the answer on this tab's tray, by how many were finished before it.
+var counted_in: Int? = none
 
 // When this tab last dealt, answered or dropped a sitting's round, unless it has practiced since.
 var acted_at: Moment? = none
@@ -23,6 +23,7 @@ pub live is_on = @diary.under_way is not none
 pub live summaries = summaries_of(@diary.finished)
 pub live is_own_round_awaited = @own_deal is not none and @own_deal == @diary.unanswered
 pub live is_own_round_late = @own_deal is not none and not @is_own_round_awaited
+pub live is_own_round_counted = @counted_in is not none
 
 // The sitting that this tab has just finished.
 pub live just_finished = match @diary.finished.last() {
@@ -49,14 +50,25 @@ pub fn go_on() -> Level? {
 
 pub fn record(score: Score) {
   (deal, now) = (@own_deal else return, act_now())
-  @is_own_round_counted = @saved.change(diary => diary.answer(deal, score, now))
+  @counted_in = @saved.change(diary => {
+    earlier = diary.finished.size
+    if diary.answer(deal, score, now) { some(earlier) } else { none }
+  })
+
   if @is_own_round_counted { @own_deal = none }
+}
+
+// A sitting that's ended early, in any tab, leaves no result. So its rounds are only practice.
+task release_own_round {
+  run while not @is_on and @counted_in == some(@diary.finished.size)
+
+  @counted_in = none
 }
 
 // Call this as a round leaves the tray. If the sitting is still waiting for it, that's a drop.
 pub fn leave_round() {
   @acted_at = none
-  @is_own_round_counted = false
+  @counted_in = none
   (deal, now) = (@own_deal else return, act_now())
   @saved.change(diary => diary.drop_round(deal, now))
   @own_deal = none

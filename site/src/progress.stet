@@ -22,7 +22,7 @@ pub live is_unreadable = @saved.is_unreadable
 pub live advice = advise(@logbook)
 pub live next_level = @chosen_level else @advice.level
 
-// Whether that round can be taken back, and if not, why.
+// Whether this tab's own round can be taken back, and if not, why.
 pub type Offer = open | in_sitting | cleared | taken_back(Level)
 
 pub live offer: Offer? = match @own_round {
@@ -32,6 +32,8 @@ pub live offer: Offer? = match @own_round {
   some(_) if measuring.is_own_round_counted => :in_sitting
   some(_) => :open
 }
+
+pub live is_taken_back = @offer is some(:taken_back(_))
 
 // A sitting sets its own levels.
 pub fn choose_level(level: Level) {

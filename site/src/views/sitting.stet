@@ -2,6 +2,7 @@
 import widgets/dialog
 import ../game
 import ../measuring
+import ../progress
 import ../rules/sitting { Drop, Sitting, round_count }
 import ./controls { StepButton }
 import ./result { SittingResult }
@@ -42,7 +43,8 @@ fn round_text(sitting: Sitting) -> Text { "Round {sitting.next_number()} of {rou
 // Which round is on the tray, and what became of one that was dropped.
 pub view SittingNews() {
   if measuring.is_own_round_late {
-    <p class="news">"This round is no longer part of a sitting, so it counts only as practice."</p>
+    counts = if progress.is_taken_back { "counted" } else { "counts" }
+    <p class="news">"This round is no longer part of a sitting, so it {counts} only as practice."</p>
   }
 
   if measuring.just_finished is some(finished) {

@@ -2,8 +2,9 @@ import json
 import test_tabs { BoundingBox, BrowserTab, css, open_blank_tab, wait }
 import ../dealer { Dealer }
 import ../player {
-  KnownDealer, cell, chosen_level, detail, headline, open_game, open_quick_game, open_with, play,
-  play_picking, play_sitting, reason, upshot_of, wait_for_the_stop,
+  KnownDealer, answer, begin_sitting, cell, chosen_level, detail, headline, news, open_game,
+  open_quick_game, open_with, play, play_picking, play_sitting, reason, up_next, upshot_of,
+  wait_for_the_stop,
 }
 import ../rules/helpers { logbook_of, mixed_plays }
 
@@ -260,4 +261,59 @@ test "a finger or a pointer can take a round back, and no control slides into th
   if has_touch { tab.tap("Take it back") } else { tab.click("Take it back") }
   expect offer(tab) == taken_back and tab.bounding_boxes(controls) == before
   expect not tab.overflows_horizontally(css("html"))
+}
+
+test "a sitting's round stays counted when another tab finishes the sitting" {
+  set_time_limit(120s)
+  first = open_with([mixed_plays[..mixed_plays.size - 2]])
+  play_sitting(first, "F")
+  second = open_quick_game()
+  play_sitting(second, "M")
+  expect first.is_visible("Measure me") and offer(first) == not_in_a_sitting
+}
+
+test "once a sitting is ended early, in either tab, the round on the tray can be taken back" {
+  set_time_limit(120s)
+  (first, second) = (open_with([mixed_plays, "F"]), open_quick_game())
+  play_sitting(first, "M")
+  ending = if each(false, true) { first } else { second }
+  ending.click("End this sitting")
+  expect offer(first) == not_in_a_sitting
+  ending.click("End it")
+  expect offer(first) == "Take it back"
+
+  // The next sitting has no hold on it.
+  begin_sitting(ending)
+  sittings = first.stored(:local, "sittings")
+  first.click("Take it back")
+  expect rounds(second) == "" and first.stored(:local, "sittings") == sittings
+}
+
+test "a late answer can be taken back, and its drop stands" {
+  set_time_limit(120s)
+  (first, second) = (open_with(["D"]), open_quick_game())
+  for tab in [first, second] { tab.press("enter") }
+
+  answer(second, 4, 4, 0)
+  answer(first, 2, 6, 0)
+  sittings = first.stored(:local, "sittings")
+  first.click("Take it back")
+  expect marks(second) == ["4 diamonds at 16 cm/s: all found in 1 of 1 round"]
+  expect news(first) == "This round is no longer part of a sitting, so it counted only as practice."
+  expect up_next(first) == "Round 3 of 24 is next: 6 diamonds at 8 cm/s."
+  expect first.stored(:local, "sittings") == sittings
+}
+
+test "a practice round can be taken back after a sitting begins, whose level stays on offer" {
+  set_time_limit(120s)
+  tab = open_game()
+  tab.click(cell("1 diamond at 8 "))
+  play(tab, 1, 2, 0)
+  begin_sitting(tab)
+  tab.click("Take it back")
+  expect rounds(tab) == "" and up_next(tab) == "Round 1 of 24 is next: 2 diamonds at 24 cm/s."
+  expect tab.attribute(css(".cell.next"), "data-tip") == some("2 diamonds at 24 cm/s: not tried")
+  tab.click("End this sitting")
+  tab.click("End it")
+  expect chosen_level(tab) == ["1 diamond", "8 cm/s"]
 }
