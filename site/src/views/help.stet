@@ -32,6 +32,12 @@ pub view Help() {
         <p>
           "Don't chase them one at a time. Rest your eyes between them, and follow the shape that they make."
         </p>
+        <h3>"Take it back"</h3>
+        <p>
+          "If a finger slipped or a blind guess came off, press Take it back before you start another "
+          "round or reload. Your chart forgets that round, and its level is offered again. There's no "
+          "redo, and a round that counts in a sitting can't be taken back."
+        </p>
         <h3>"Measure me"</h3>
         <AboutSittings/>
         <p>

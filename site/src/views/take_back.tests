@@ -1,5 +1,5 @@
 import json
-import test_tabs { BoundingBox, BrowserTab, css, open_blank_tab, wait }
+import test_tabs { BoundingBox, BrowserTab, css, open_blank_tab, role, wait }
 import ../dealer { Dealer }
 import ../player {
   KnownDealer, answer, begin_sitting, cell, chosen_level, detail, headline, news, open_game,
@@ -316,4 +316,12 @@ test "a practice round can be taken back after a sitting begins, whose level sta
   tab.click("End this sitting")
   tab.click("End it")
   expect chosen_level(tab) == ["1 diamond", "8 cm/s"]
+}
+
+test "the help explains taking a round back" {
+  tab = open_game()
+  tab.click("How to play")
+  for words in ["press Take it back", "no redo", "in a sitting can't be taken back"] {
+    expect tab.has_text(role(:dialog), words)
+  }
 }
