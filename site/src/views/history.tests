@@ -96,3 +96,17 @@ test "a finger can use a sitting and the history on a small phone, whose own dat
   expect result_shown(tab)[0] == "Overall: 17 cm/s, with no drops."
   expect chosen.y >= 0.0 and chosen.y + chosen.height <= 640.0
 }
+
+test "at 390 by 800, the list has an edge between its last row and the result" {
+  tab = open_with([mixed_plays, mixed_plays, mixed_plays])
+  tab.resize(390, 800)
+  tab.click("History")
+  tab.scroll_by(css(".sittings"), 0.0, 1000.0)
+
+  // A test can't see a border, but it can see the room that one takes.
+  list = tab.bounding_box(css(".sittings"))
+  rows = tab.bounding_box(css(".sittings table"))
+  expect rows.x == list.x + 1.0 and (list.y + list.height - rows.y - rows.height).round() == 1.0
+  expect list.y + list.height < tab.bounding_box(css("#chosen-sitting")).y
+  expect not tab.overflows_horizontally(css("html, dialog, .sittings"))
+}
