@@ -37,8 +37,10 @@ claim never uses Round.new except [game.start]
 claim never uses progress.record except [game.answer]
 claim never uses measuring.record except [game.answer]
 
-// Nothing else can take a round back, so none goes without being on offer.
-claim never uses Logbook.take_back except [progress.take_back]
+// There's one way to take a round back, and it spares a round that counts in a sitting.
+claim never uses Logbook.take_back except [progress.forget]
+claim never uses progress.forget except [progress.take_back]
+claim before progress.forget(_) { not measuring.is_own_round_counted }
 
 // The chart and the sittings are wiped, and a sitting is ended early, only after a yes.
 claim before progress.clear() { dialog.confirm returned true }

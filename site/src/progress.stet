@@ -53,12 +53,13 @@ pub fn record(round: Round) {
 pub fn take_back() {
   if @offer is not some(:open) { return }
   own = @own_round else return
-
-  // This tab may not have heard yet that another has cleared it.
-  if not @saved.change(logbook => logbook.take_back(own.id)) { return }
+  if not forget(own.id) { return }
   @own_round = OwnRound { ..own, is_taken_back: true }
   @chosen_level = own.level
 }
+
+// Returns false if another tab has cleared the round, which this one may not have heard yet.
+pub fn forget(id: Text) -> Bool { @saved.change(logbook => logbook.take_back(id)) }
 
 pub fn leave_round() { @own_round = none }
 

@@ -89,7 +89,8 @@ fn words_for(round: Round) -> Words {
   detail = match round.phase() {
     :dropping | :swirling => "{level_text(round.level)}."
     :picking => picking_hint(round)
-    :answered => how_it_counts(round.level, round.speed_shown(), is_taken_back: progress.is_taken_back)
+    :answered =>
+      how_it_counts(round.level, round.speed_shown(), is_taken_back: progress.is_taken_back)
   }
 
   Words { title, detail }

@@ -44,7 +44,9 @@ fn round_text(sitting: Sitting) -> Text { "Round {sitting.next_number()} of {rou
 pub view SittingNews() {
   if measuring.is_own_round_late {
     counts = if progress.is_taken_back { "counted" } else { "counts" }
-    <p class="news">"This round is no longer part of a sitting, so it {counts} only as practice."</p>
+    <p class="news">
+      "This round is no longer part of a sitting, so it {counts} only as practice."
+    </p>
   }
 
   if measuring.just_finished is some(finished) {
