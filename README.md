@@ -38,7 +38,7 @@ If a finger slipped or a blind guess came off, press **Take it back**. It's offe
 - It removes that one round, once, and never any other, whatever has been played or cleared in another tab. The rounds that remain keep their scores and their order.
 - The level that the round was set at is offered again, for a fresh deal, and you can change it as usual. After a reload, the suggestion comes from the rounds that remain.
 - The panel says that the round was taken back. Its score and replay stay on show, and a replay that's playing carries on. There's no redo, and no reaching back to an earlier round.
-- **A round that counts in a sitting can't be taken back,** and the panel says so. The ticket doesn't mention sittings, whose rules come first: no round that was dealt goes uncounted, and a result never changes. The round keeps its practice mark too.
+- **A round that counts in a sitting can't be taken back,** and the panel says so. A sitting's rules come first: no round that was dealt goes uncounted, and a result never changes. The round keeps its practice mark too.
 - A late answer counts only as practice, so it can be taken back, though its drop stands. So can the round on the tray once its sitting has been ended early.
 - If you begin a sitting with a practice round still on the tray, you can take that round back. The sitting's level stays on offer.
 - Once **Clear** has forgotten the round, in any tab, the panel says that there's nothing left to take back.
@@ -50,7 +50,7 @@ The rounds above are practice, and their chart is a rough guide. To find out whe
 
 - A sitting has 24 rounds, with 2, 4 and 6 diamonds in turn. You start each one, and can't choose its level.
 - Each number of diamonds has its own speed, starting at 24, 16 and 8 cm/s. A full score raises it by 4, and a miss lowers it by 4, within 4 to 40.
-- An answered round gets its replay and its mark on the practice chart.
+- An answered round gets its replay and its mark on the practice chart, and can't be taken back.
 - A sitting survives a reload, and is the same in every tab. **End this sitting** asks first, and leaves no result.
 
 ### Dropped rounds
@@ -82,7 +82,7 @@ The rounds above are practice, and their chart is a rough guide. To find out whe
 
 - Your *limit* for a number of diamonds is the fastest speed at which you found them all in at least half of your rounds. One full score can set it, until more rounds at that speed outvote it, though a blind guess finds a single diamond one time in 16.
 - Pieces are *separate* when their middles are 56 mm apart, which leaves more than 2 cm between them.
-- A practice round counts once it's answered. One that's stopped, reloaded, or hidden in another tab while it moves doesn't count, so a player who stops whenever they lose track will chart only their successes.
+- A practice round counts once it's answered, unless it's taken back. One that's stopped, reloaded, or hidden in another tab while it moves doesn't count, so a player who stops whenever they lose track will chart only their successes.
 - On a slow screen, the swirl is held back wherever two pieces would otherwise seem to swap. At 24 frames a second or more, that costs under 1% of the speed in tests. At 40 cm/s a swirl takes about 5% longer at 20 frames a second, and nearly twice as long at 10. Below 10, every round is slowed. A slowed round counts at the chart's speed that's nearest to its average on the screen, and its result says so. A freeze lowers that average too, and under 2 cm/s a round gets no mark. The next level is still suggested from the speed that was set.
 - A replay isn't held back on a slow screen. At 40 cm/s and 20 frames a second or fewer, two pieces can seem to swap in it. Every diamond and every pick carries its letter there, so only the other cubes can be mixed up.
 - Your rounds, your sittings and the sound setting are kept in this browser, and nothing is sent anywhere.
@@ -113,6 +113,18 @@ These are proved too:
 - A limit is the fastest speed, as it was shown, at which you found every diamond in at least half of your rounds, and at least once. **Clear** acts only after a yes. Saving the rounds and drawing the chart are only tested.
 - After a miss, the suggested level is slower or has fewer diamonds, unless it's the easiest of all. After a full score it's faster or has more diamonds, unless it's at the top speed. It adds a diamond only at a speed that you've matched or beaten with the last round's number, going by the speeds that were set. That this finds a steady player's limits within 31 rounds is only tested.
 
+### The rules of taking back
+
+Each round is saved with a random id, which only the tab that answered it can take back. Older rounds have none.
+
+| Rule | What's proved | What's only tested |
+|-|-|-|
+| Taking back removes that one round, once, and never any other. | If the logbook has the id, exactly one round goes, and otherwise nothing changes. If no other round shares the id, a second try finds nothing to take. | That each round gets a new id, and that the page takes back its own, after play or a Clear in another tab, even one that it hasn't heard of. |
+| The rounds that remain keep their scores and their order. | Every round with another id, or with none, is left as it was, in the same order. | That the change is saved, and what the chart then shows. |
+| A round that counts in a sitting can't be taken back. | Nothing is taken back while the tab has its round noted as counting in a sitting. | That the tab notes this when it should, and that taking back changes no sitting. |
+
+How long the offer lasts, the level that's offered again, the words, and that the replay carries on are only tested.
+
 ### The rules of a sitting
 
 All tabs share one saved *diary* of sittings, in which a round is noted as it's dealt.
@@ -124,7 +136,7 @@ All tabs share one saved *diary* of sittings, in which a round is noted as it's 
 | Results come from a sitting's own rounds, and never change. | Nothing that the diary does changes or removes a finished sitting. **Clear** replaces the whole diary, after a yes. The readings, results, ranges and overall are as given above, from that sitting's rounds alone. The history has each finished sitting once, newest first, paired with the one before it. It takes 5 cm/s to be better or worse. | The number of drops, which way round the pair is compared, and all of the words and charts. |
 | A sitting's round keeps every rule of the tray. | It's dealt and answered by the same two functions as a practice round, so all that's proved of a round above holds for it. | The tests of the tray play practice rounds. |
 
-A browser has no lock on its storage, so if two tabs change a sitting within a few milliseconds of each other, one change can be lost. A browser that's killed can lose its last minute of saves.
+A browser has no lock on its storage, so if two tabs change the rounds or a sitting within a few milliseconds of each other, one change can be lost. A browser that's killed can lose its last minute of saves.
 
 ### Where the proofs stop
 
