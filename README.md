@@ -92,34 +92,36 @@ The rounds above are practice, and their chart is a rough guide. To find out whe
 
 ## The rules, and how they're kept
 
-A whole swirl is worked out first, as a *film*, by physics that's never told which pieces are diamonds. The round and the replay both play that film.
+A whole swirl is worked out first, as a *film*, by physics that's never told which pieces are diamonds. The round and the replay both play that film. A *scene* lists what's on the tray at one instant, and the canvas is painted from it.
 
 | Rule | What's proved | What's only tested |
 |-|-|-|
-| The number of diamonds never changes. | A round always has its level's number of diamonds, and nothing that's done to it changes which they are. No cube is shown as a diamond in its scenes, at the drop or in the replay. | That every diamond is shown at the drop and in the replay. |
+| The number of diamonds never changes. | A round always has its level's number of diamonds, and nothing that's done to it changes which they are. No cube looks like a diamond in a scene, at the drop or in the replay. | That every diamond is shown at the drop and in the replay, and that the replay's rings and letters are on the right pieces. |
 | Pieces never exchange identities, even while hidden. | Every frame of the film has the same 16 pieces on the tray. From one to the next, the piece that's nearest to where one was is that same piece. That also holds for each step that a round takes on the screen, however slow the screen is. A round's scene has every piece and napkin where the film has it. | That the page takes one step for each frame that it paints, and that the canvas matches the film at the drop, at each second of a swirl and at the stop. |
 | Diamonds and ice move by the same rules. | The film depends only on the speed and the swirl's seed, and not on which pieces are diamonds or how many. | That the pieces together average within 2% of the stated speed, from the first second to the eighth. One piece's average is within 5% on twelve fixed swirls, but at 4 cm/s it can be 9% off. That any piece is about as likely as another to be a diamond, and that each round gets fresh seeds. |
 | Diamonds and ice look the same. | From the first movement to the answer, a round's scene is the same whichever pieces are diamonds, and the painter is handed no other. In that time no view, handler or sound can ask the round which they are, and only starting and checking a round can deal or answer one. No replay exists before the answer. | That the diamonds glint once and have frosted over before anything moves. That the page doesn't remember them from the drop: one swirl is played with two sets of diamonds, and the words, markup, layout, sounds and a sample of pixels are compared. |
-| No answer is asked for until every piece is uncovered and separate. | Picks are taken only on the film's last frame. Its scene has the pieces at least 56 mm from each other, and 90 mm from the middle of any napkin. Every piece has a letter to pick it by. | That such a frame comes, within three seconds of the swirl's end. That a napkin can't touch a piece from 90 mm. That the question and the buttons don't appear sooner, that each button lies over its piece, and that a notice of a failed save doesn't cover the tray. |
+| No answer is asked for until every piece is uncovered and separate. | Picks are taken only on the film's last frame. Its scene has the pieces at least 56 mm from each other, and 90 mm from the middle of any napkin. Every piece has a letter to pick it by. | That such a frame comes, within three seconds of the swirl's end. That a napkin can't touch a piece from 90 mm. That no two pieces share a letter. That the question and the buttons don't appear sooner, that each button lies over its piece, and that a notice of a failed save doesn't cover the tray. |
 
 These are proved too:
 
 - A swirl is held back only when two pieces would otherwise seem to swap, or when a frame comes more than 100 ms after the last. It never stalls.
-- All the time that a swirl loses at full speed is counted, and its score has the speed that's nearest to its average. That the page reports the true time between frames is only tested, against a ruler and a stopwatch on generated screens.
+- A slowed round counts at the chart's speed that's nearest to its average, going by the times that the page measures between frames. Measuring those is only tested, and a freeze of over 65 seconds is measured too short (see REVIEWS.md).
 - An answer has exactly one pick for each diamond, and it's final. The score is full exactly when every diamond was picked. The count in a lower score is only tested.
 - Under All, a replay's encounters cover every frame in which a lost diamond was within 2 cm of a wrongly picked cube, and no other, and each marks the frame in which its pair was nearest. That one approach makes one encounter is only tested, as are the gap and the napkin that it reports.
-- Only a lost diamond can be followed. Following one leaves all of its encounters and no others, with the numbers that they have under All, and the scene has a pin with each number. A replay with 12 encounters or fewer opens on All. Which diamonds are offered, and which one a longer replay opens on, are only tested. So are the pins' places, and that the list, the ticks and the slow motion keep to those encounters.
-- Nothing that's done to a replay changes its round or its score, and its scene has every piece where the round's film has it at that time. Only checking the picks can record a round on the chart. Following a diamond doesn't move the replay's time, start it or stop it. That the slow motion switch doesn't either is only tested, as is that a replay never leaps.
-- A limit is the fastest speed, as it was shown, at which you found every diamond in at least half of your rounds, and at least once. **Clear** acts only after a yes. Saving the rounds and drawing the chart are only tested.
-- After a miss, the suggested level is slower or has fewer diamonds, unless it's the easiest of all. After a full score it's faster or has more diamonds, unless it's at the top speed. It adds a diamond only at a speed that you've matched or beaten with the last round's number, going by the speeds that were set. That this finds a steady player's limits within 31 rounds is only tested.
+- Only a lost diamond can be followed. Following one leaves all of its encounters and no others, each with a pin and the number that it has under All. Which diamonds are offered is only tested. So are the pins' places, and that the list, the ticks and the slow motion keep to those encounters.
+- A replay with 12 encounters or fewer opens on All. Which diamond a longer one opens on is only tested.
+- Nothing that's done to a replay changes its round or its score, and its scene has every piece where the round's film has it at that time. Following a diamond doesn't move the replay's time, start it or stop it. That the slow motion switch doesn't either is only tested, as is that a replay never leaps.
+- A limit is the fastest speed, as it was shown, at which you found every diamond in at least half of your rounds, and at least once. Saving the rounds is only tested, as are the chart and its "You can follow" sentence.
+- Only checking the picks records a round, and **Clear** acts only after a yes.
+- After a miss, the suggested level is slower, or has fewer diamonds, or is 1 diamond at 4 cm/s. After a full score it's faster, or has more diamonds, or is at 40 cm/s. It adds diamonds only if you've had a full score with the last round's number, at the suggested speed or faster. All of this goes by the speeds that were set, even on a slow screen. That the suggestions find a steady player's limits within 31 rounds is only tested.
 
 ### The rules of taking back
 
-Each round is saved with a random id, which only the tab that answered it can take back. Older rounds have none.
+Each round is saved with a random id, and a tab takes back its own round by that id. Older rounds have none.
 
 | Rule | What's proved | What's only tested |
 |-|-|-|
-| Taking back removes that one round, once, and never any other. | If the logbook has the id, exactly one round goes, and otherwise nothing changes. If no other round shares the id, a second try finds nothing to take. | That each round gets a new id, and that the page takes back its own, after play or a Clear in another tab, even one that it hasn't heard of. |
+| Taking back removes that one round, once, and never any other. | If a saved round has the id, exactly one round goes, and otherwise nothing changes. If no other round shares the id, a second try finds nothing to take. | That each round gets a new id, and that the page takes back its own, after play or a Clear in another tab, even one that it hasn't heard of. |
 | The rounds that remain keep their scores and their order. | Every round with another id, or with none, is left as it was, in the same order. | That the change is saved, and what the chart then shows. |
 | A round that counts in a sitting can't be taken back. | Nothing is taken back while the tab has its round noted as counting in a sitting. | That the tab notes this when it should, and that taking back changes no sitting. |
 
@@ -127,13 +129,13 @@ How long the offer lasts, the level that's offered again, the words, and that th
 
 ### The rules of a sitting
 
-All tabs share one saved *diary* of sittings, in which a round is noted as it's dealt.
+All tabs share one saved *diary* of sittings. It notes each round as it's dealt, and waits for that round's answer or drop.
 
 | Rule | What's proved | What's only tested |
 |-|-|-|
 | A finished sitting has exactly eight rounds for each number of diamonds. | It has 24, with 2, 4 and 6 diamonds in turn, each set at the speed that the rules above give. That holds for one that's read from storage too. | That the tray plays the level that the diary gives. |
-| No round counts twice, and only one that was dealt goes uncounted. | An answer or a drop counts exactly when the diary is waiting for that dealing, and it then waits no longer. Any other changes nothing. Dealing drops a round that's still unanswered. The first drop is forgiven, and each later one counts. Ending a sitting early takes a yes, and leaves no result. | That the page tells the diary of each dealing, answer, stop and hiding, gives each dealing a new id, and saves each change, through reloads and in two tabs. What the panel says of a drop. |
-| Results come from a sitting's own rounds, and never change. | Nothing that the diary does changes or removes a finished sitting. **Clear** replaces the whole diary, after a yes. The readings, results, ranges and overall are as given above, from that sitting's rounds alone. The history has each finished sitting once, newest first, paired with the one before it. It takes 5 cm/s to be better or worse. | The number of drops, which way round the pair is compared, and all of the words and charts. |
+| No round counts twice, and every round that's dealt counts, except the first drop. | The diary takes one answer or drop for the round that it's waiting for, and ignores any other. Dealing a new round drops one that's still unanswered. The first drop is forgiven, and each later one counts. Ending a sitting early takes a yes, and adds no result to the diary. | That the page tells the diary when a round is dealt, answered, stopped or hidden, gives each round a new id, and saves each change, through reloads and in two tabs. What the panel says of a drop. |
+| Results come from a sitting's own rounds, and never change. | Playing, beginning or ending a sitting never changes or removes a finished one. The readings, results, ranges and overall are as given above, from that sitting's rounds alone. The history has each finished sitting once, newest first, paired with the one before it. It takes 5 cm/s to be better or worse. | The number of drops, which way round the pair is compared, and all of the words and charts. When the panel shows a result: ending a sitting early can bring back the previous one's (see REVIEWS.md). |
 | A sitting's round keeps every rule of the tray. | It's dealt and answered by the same two functions as a practice round, so all that's proved of a round above holds for it. | The tests of the tray play practice rounds. |
 
 A browser has no lock on its storage, so if two tabs change the rounds or a sitting within a few milliseconds of each other, one change can be lost. A browser that's killed can lose its last minute of saves.
@@ -143,6 +145,7 @@ A browser has no lock on its storage, so if two tabs change the rounds or a sitt
 - **They rest on three checks that run in every round.** Nothing is proved of the physics. A move that it proposes is dropped if it's a jump, or leads into another piece or off the tray. Filming goes on until a frame is clear. Each step on the screen is shortened until no piece is in doubt.
 - **They end at the scene,** which is measured on the tray. Converting its places to millimeters, turning the cubes, leaning the tray and all of the painting are outside them. The rule for steps on the screen doesn't cover the replay, which can be scrubbed, or the tray that idles between rounds.
 - **The diamonds are kept by round.stet.** Each of its methods that tells makes its callers prove that it's the time to ask. A new one would need the same `proved require`. The two functions that start and check a round, in game.stet, are trusted not to pass on what they could learn. Someone with the browser's debugger can still look.
+- **They don't guard the storage itself.** The rules about recording, taking back, ending early and **Clear** are proved of the functions that do those jobs. That nothing else changes your saved rounds or sittings is only tested.
 - **They're about calls that return,** and those about the page assume Stet's experimental model of pages.
 
 Page tests play whole rounds by pointer and by keyboard, and a whole sitting by pointer, and read back the words, the chart, the list's scrolling and the canvas's pixels, including the replay's letters and what shows through a napkin. They check which sounds are asked for and when the audio is woken, but nobody has listened to it.
