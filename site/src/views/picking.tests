@@ -1,7 +1,9 @@
 // While the player is picking, the tray stays where it is on the screen.
+import json
 import test_tabs { BoundingBox, BrowserTab, css, open_blank_tab, wait }
 import ../dealer { Dealer }
 import ../player { KnownDealer, begin_sitting, headline, wait_for_the_stop }
+import ../rules/helpers { diary_of }
 
 with test_tabs, Dealer = KnownDealer {}
 
@@ -40,13 +42,19 @@ test "on a small screen, the last pick can be put back by pressing the same spot
   tab.click("Start round 1")
   wait_for_the_stop(tab)
   tray = tray_of(tab)
-  for second in tab.texts(css(".piece")) {
-    first = if second == "A" { "B" } else { "A" }
-    for (letter, count) in [(first, 1), (second, 2), (second, 1), (first, 0)] {
-      press_piece(tab, letter, by_finger: by_finger)
+
+  // Each piece takes its turn as the second pick.
+  for (first, seconds) in [("A", "B C D E F G H I J K L M N O P"), ("B", "A")] {
+    press_piece(tab, first, by_finger: by_finger)
+    for second in seconds.words() {
+      press_piece(tab, second, by_finger: by_finger)
       wait(1s)
-      expect tray_of(tab) == tray and picks(tab).size == count
+      expect tray_of(tab) == tray
+      press_piece(tab, second, by_finger: by_finger)
+      expect tray_of(tab) == tray and picks(tab) == [first]
     }
+
+    press_piece(tab, first, by_finger: by_finger)
   }
 
   expect headline(tab) == "Pick out 2 diamonds"
@@ -63,4 +71,63 @@ test "on a small screen, typing the picks doesn't move the tray, and Enter check
   expect tray_of(tab) == tray
   tab.press("enter")
   expect headline(tab) == "You found all 3"
+}
+
+// These cover each of the page's layouts, in windows that it overflows by a little and by a lot.
+const windows = [
+  (568, 320), (640, 360), (320, 454), (375, 553), (390, 844), (768, 1024), (667, 331), (900, 600),
+  (1280, 300),
+]
+
+// Does all that can change the page in mid-pick, and calls `look` after each. It leaves no picks.
+fn try_everything(tab: BrowserTab, look: fn()) {
+  // The fourth is one pick too many.
+  for key in ["a", "b", "c", "d", "a", "b", "c"] {
+    tab.press(key)
+    look()
+  }
+
+  // Other tabs make the panel and the chart longer and shorter.
+  for saved in [some("damaged"), json.encode(diary_of(["D"])), none] {
+    tab.store(:local, "sittings", saved)
+    look()
+  }
+}
+
+test "in any window, however far it's scrolled, nothing that happens in mid-pick moves the tray" {
+  set_time_limit(5m)
+  tab = open_at(900, 600)
+  tab.click("Drop the diamonds")
+  wait_for_the_stop(tab)
+  for (width, height) in windows {
+    tab.resize(width, height)
+    for distance in [2000.0, -100.0, -2000.0] {
+      tab.scroll_by(css("html"), 0.0, distance)
+      wait(1s)
+      tray = tray_of(tab)
+      try_everything(tab, () => {
+        wait(200ms)
+        expect tray_of(tab) == tray
+      })
+    }
+  }
+}
+
+test "in any window, the last pick brings Check my picks into view, and it never covers the tray" {
+  set_time_limit(5m)
+  tab = open_at(900, 600, has_touch: each(false, true))
+  begin_sitting(tab)
+  for key in ["enter", "escape", "enter"] { tab.press(key) }
+
+  wait_for_the_stop(tab)
+  for (width, height) in windows {
+    tab.resize(width, height)
+    tab.scroll_by(css("html"), 0.0, -2000.0)
+    for letter in ["A", "B"] { press_piece(tab, letter) }
+
+    (tray, check) = (tray_of(tab), tab.bounding_box("Check my picks"))
+    expect tray.y >= 0.0 and check.y >= 0.0 and check.y + check.height <= F64(height) + 0.5
+    expect not check.overlaps(tray)
+    for letter in ["A", "B"] { press_piece(tab, letter) }
+  }
 }
