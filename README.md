@@ -21,6 +21,8 @@ The game suggests each level. It changes the speed until it finds your edge, and
 
 Enter starts a round or checks your picks, Escape stops a swirl, and R plays the replay.
 
+While you're picking, the tray moves only if you scroll or resize the window. If **Check my picks** is below the foot of the window, the last pick brings it up over the panel's words, and never over the tray.
+
 ### Reading a replay
 
 - If you lost two or more diamonds, you can **follow** one of them, or **All**. Press its button or type its letter, and type the letter again to go back to All.
@@ -100,7 +102,7 @@ A whole swirl is worked out first, as a *film*, by physics that's never told whi
 | Pieces never exchange identities, even while hidden. | Every frame of the film has the same 16 pieces on the tray. From one to the next, the piece that's nearest to where one was is that same piece. That also holds for each step that a round takes on the screen, however slow the screen is. A round's scene has every piece and napkin where the film has it. | That the page takes one step for each frame that it paints, and that the canvas matches the film at the drop, at each second of a swirl and at the stop. |
 | Diamonds and ice move by the same rules. | The film depends only on the speed and the swirl's seed, and not on which pieces are diamonds or how many. | That the pieces together average within 2% of the stated speed, from the first second to the eighth. One piece's average is within 5% on twelve fixed swirls, but at 4 cm/s it can be 9% off. That any piece is about as likely as another to be a diamond, and that each round gets fresh seeds. |
 | Diamonds and ice look the same. | From the first movement to the answer, a round's scene is the same whichever pieces are diamonds, and the painter is handed no other. In that time no view, handler or sound can ask the round which they are, and only starting and checking a round can deal or answer one. No replay exists before the answer. | That the diamonds glint once and have frosted over before anything moves. That the page doesn't remember them from the drop: one swirl is played with two sets of diamonds, and the words, markup, layout, sounds and a sample of pixels are compared. |
-| No answer is asked for until every piece is uncovered and separate. | Picks are taken only on the film's last frame. Its scene has the pieces at least 56 mm from each other, and 90 mm from the middle of any napkin. Every piece has a letter to pick it by. | That such a frame comes, within three seconds of the swirl's end. That a napkin can't touch a piece from 90 mm. That no two pieces share a letter. That the question and the buttons don't appear sooner, that each button lies over its piece, and that a notice of a failed save doesn't cover the tray. |
+| No answer is asked for until every piece is uncovered and separate. | Picks are taken only on the film's last frame. Its scene has the pieces at least 56 mm from each other, and 90 mm from the middle of any napkin. Every piece has a letter to pick it by. | That such a frame comes, within three seconds of the swirl's end. That a napkin can't touch a piece from 90 mm. That no two pieces share a letter. That the question and the buttons don't appear sooner, that each button lies over its piece, that the tray stays put while you pick, and that a notice of a failed save doesn't cover the tray. |
 
 These are proved too:
 

@@ -54,24 +54,28 @@ h1, h2 { font-family: var(--font-heading); }
   .sidebar { display: contents; }
   .masthead { border-left: 0; border-right: 1px solid var(--hairline); }
   .masthead h1 { font-size: 1.65rem; }
-  .sidebar > section { align-content: safe center; padding: 1rem 1.5rem; overflow-y: auto; background: var(--wall); }
-  .sidebar > #panel { grid-area: panel; border-left: 1px solid var(--hairline); }
+  .sidebar > section { padding: 1rem 1.5rem; overflow-y: auto; background: var(--wall); }
+  .sidebar > #panel { grid-area: panel; justify-content: safe center; border-left: 1px solid var(--hairline); }
 
   /* If this were centered, choosing a diamond with a shorter list would move the buttons. */
-  .sidebar > #panel:has(#follow) { align-content: start; padding-top: 2rem; }
-  .sidebar > #limits { grid-area: limits; padding-bottom: 10dvh; border-top: 0; border-right: 1px solid var(--hairline); }
+  .sidebar > #panel:has(#follow) { justify-content: start; padding-top: 2rem; }
+  .sidebar > #limits { grid-area: limits; align-content: safe center; padding-bottom: 10dvh; border-top: 0; border-right: 1px solid var(--hairline); }
 }
 
 @media (max-aspect-ratio: 1), (max-width: 40rem) {
+  /* The whole page scrolls here, and a change to the words below the tray mustn't shift it. */
+  :root { scrollbar-gutter: stable; }
+  .game:has(.piece) { overflow-anchor: none; }
+
   .game {
     grid-template: "masthead" auto "stage" min(100vw, 62svh) "side" auto / minmax(0, 1fr);
     align-content: start;
     height: auto;
-    min-height: 100dvh;
+    min-height: max(100dvh, var(--held-height));
     background: radial-gradient(ellipse 110% 32rem at 50% 16rem, #14403f, #0c272b 55%, var(--table));
   }
 
-  .sidebar { box-sizing: border-box; justify-self: center; width: min(100%, 34rem); padding-inline: 1rem; }
+  .sidebar { box-sizing: border-box; justify-self: center; width: min(100%, 34rem); padding-inline: 1rem; overflow: visible; }
   .game > #stage { margin-bottom: 0.5rem; border-block: 1px solid var(--hairline); }
   .masthead, .sidebar { border: 0; background: none; }
   .masthead { align-items: center; padding: 0.7rem 1rem; }

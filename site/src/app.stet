@@ -1,4 +1,5 @@
 // A game of keeping your eyes on several diamonds as they swirl among ice cubes.
+import browser
 import icons { Icon }
 import widgets/dialog
 import widgets/tooltips
@@ -49,7 +50,24 @@ claim before measuring.abandon() { dialog.confirm returned true }
 claim never uses Diary.abandon except [measuring.abandon]
 
 view Page() {
-  <main class="game dark" on.keydown={keys.press(event)}>
+  var held_height = 0.0
+
+  // If the page got shorter while it was scrolled to its foot, the tray would slide down.
+  task hold_height {
+    run while game.phase == some(:picking)
+
+    on_exit(() => @held_height = 0.0)
+    whole = document.element("main#game")
+    ResizeObserver(_ => @held_height = whole.get_bounding_client_rect().height).observe(whole)
+    await until false
+  }
+
+  <main
+    id="game"
+    class="game dark"
+    style.--held-height="{@held_height}px"
+    on.keydown={keys.press(event)}
+  >
     <header class="masthead">
       <h1>"Diamonds " <span>"in the Ice Bucket"</span></h1>
       <SoundButton/>

@@ -1,4 +1,5 @@
 // What's happening in the round, and what to do next.
+import browser
 import icons { Icon }
 import notices { Notices }
 import ../game
@@ -132,16 +133,25 @@ fn outcome(found: Int, count: Int) -> Text {
 expect [outcome(0, 1), outcome(1, 2), outcome(2, 2)]
   == ["Nothing but ice", "You found 1 of 2", "You found both"]
 
+// Nothing here may scroll the page, or another control could come under the player's finger.
 view Picks(round: Round) {
+  // Enter then checks the picks. `autofocus` would scroll to the button.
+  task focus_check {
+    run while round.can_answer()
+
+    await next_draw()
+    document.element("button#check").focus(prevent_scroll: true)
+  }
+
   <div class="slots" role="img" aria-label="{round.picks.size} of {round.level.diamonds} picked">
     for slot in 0..round.level.diamonds {
       <span class.filled={slot < round.picks.size}><Icon name={icons.gem}/></span>
     }
   </div>
   <StepButton
+    id="check"
     class="primary"
     disabled={not round.can_answer()}
-    autofocus={round.can_answer()}
     on.press={game.answer()}
   >
     "Check my picks"
