@@ -131,3 +131,23 @@ test "in any window, the last pick brings Check my picks into view, and it never
     for letter in ["A", "B"] { press_piece(tab, letter) }
   }
 }
+
+test "a notice that comes or goes in mid-pick doesn't move the tray" {
+  set_time_limit(120s)
+  (width, height, distance) = each((568, 320, 0.0), (768, 1024, 2000.0))
+  tab = open_at(width, height)
+  tab.set_storage_full(true)
+  tab.click("Drop the diamonds")
+  wait_for_the_stop(tab)
+  tab.focus("Sound")
+  var tray = tray_of(tab)
+  tab.press("enter")
+  expect tab.is_visible("Dismiss") and tray_of(tab) == tray
+
+  tab.focus("Dismiss")
+  tab.scroll_by(css("html"), 0.0, distance)
+  wait(1s)
+  tray = tray_of(tab)
+  tab.press("enter")
+  expect not tab.is_visible("Dismiss") and tray_of(tab) == tray
+}
