@@ -88,6 +88,7 @@ The rounds above are practice, and their chart is a rough guide. To find out whe
 - On a slow screen, the swirl is held back wherever two pieces would otherwise seem to swap. At 24 frames a second or more, that costs under 1% of the speed in tests. At 40 cm/s a swirl takes about 5% longer at 20 frames a second, and nearly twice as long at 10. Below 10, every round is slowed. A slowed round counts at the chart's speed that's nearest to its average on the screen, and its result says so. A freeze lowers that average too, and under 2 cm/s a round gets no mark. The next level is still suggested from the speed that was set.
 - A replay isn't held back on a slow screen. At 40 cm/s and 20 frames a second or fewer, two pieces can seem to swap in it. Every diamond and every pick carries its letter there, so only the other cubes can be mixed up.
 - Your rounds, your sittings and the sound setting are kept in this browser, and nothing is sent anywhere.
+- Each save that fails brings up a notice in the panel, even after it's been dismissed. The page scrolls to it, except during a round. It goes once the rounds, the sittings and the sound setting are all saved. Each of those is tried again only at its own next change, so a saved practice round doesn't end the notice about a sitting.
 - If the saved rounds can't be read, the chart starts afresh, and the panel says so until a new round is saved. That save copies the old text to the key `logbook.unread`.
 - With sound on, the audio is started or woken within the click or key press that starts a round, or that turns sound on. Safari is said to need that, but it's untried.
 - If your device asks for less motion, the tray is still until you start a round.
@@ -115,6 +116,7 @@ These are proved too:
 - Nothing that's done to a replay changes its round or its score, and its scene has every piece where the round's film has it at that time. Following a diamond doesn't move the replay's time, start it or stop it. That the slow motion switch doesn't either is only tested, as is that a replay never leaps.
 - A limit is the fastest speed, as it was shown, at which you found every diamond in at least half of your rounds, and at least once. Saving the rounds is only tested, as are the chart and its "You can follow" sentence.
 - Only checking the picks records a round, and **Clear** acts only after a yes.
+- Only five functions save anything, and each then reports to the notice. That the report is right, and that the notice appears, comes back and goes, is only tested.
 - After a miss, the suggested level is slower, or has fewer diamonds, or is 1 diamond at 4 cm/s. After a full score it's faster, or has more diamonds, or is at 40 cm/s. It adds diamonds only if you've had a full score with the last round's number, at the suggested speed or faster. All of this goes by the speeds that were set, even on a slow screen. That the suggestions find a steady player's limits within 31 rounds is only tested.
 
 ### The rules of taking back
@@ -158,6 +160,6 @@ It's all in site/src.
 
 - rules/ has no vars or views, and holds nearly every claim. Start with layout.stet, film.stet and round.stet, and for sittings with sitting.stet, diary.stet and report.stet. The claims about the whole page are in app.stet.
 - paint/ draws a scene on the 2D canvas.
-- game.stet, progress.stet, measuring.stet, keys.stet and sound.stet hold the state, and views/ has the markup.
+- game.stet, progress.stet, measuring.stet, saving.stet, keys.stet and sound.stet hold the state, and views/ has the markup.
 
-Of Stet's parts, the page uses the look, icons, notices, dialog, tooltips and shortcuts, and extra/data_table for the history. It leaves out toasts, since a notice belongs in the panel and shouldn't pop up beside a moving tray. The encounters aren't a table, since they're a list of buttons in order of time, with no columns to sort and one choice that filters the tray as well. That choice is the look's segmented buttons, and not tabs, since it has no panel of its own.
+Of Stet's parts, the page uses the look, icons, notices, dialog, tooltips and shortcuts, and extra/data_table for the history. It leaves out toasts, since a notice belongs in the panel and shouldn't pop up beside a moving tray. The notice of a failed save is the page's own, since Stet's doesn't come back once it's dismissed. The encounters aren't a table, since they're a list of buttons in order of time, with no columns to sort and one choice that filters the tray as well. That choice is the look's segmented buttons, and not tabs, since it has no panel of its own.

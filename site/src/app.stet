@@ -13,6 +13,7 @@ import ./rules/diary { Diary }
 import ./rules/logbook { Logbook }
 import ./rules/round { Round }
 import ./rules/scene { Scene }
+import ./saving
 import ./sound
 import ./speaker { Speaker, WebAudioSpeaker }
 import ./views/help { Help }
@@ -48,6 +49,15 @@ claim before progress.clear() { dialog.confirm returned true }
 claim before measuring.clear() { dialog.confirm returned true }
 claim before measuring.abandon() { dialog.confirm returned true }
 claim never uses Diary.abandon except [measuring.abandon]
+
+// Nothing is saved except by these, each of which reports whether its save failed.
+claim never uses Storage.set except [
+  progress.change,
+  progress.clear,
+  measuring.change,
+  measuring.clear,
+  sound.toggle,
+]
 
 view Page() {
   var held_height = 0.0

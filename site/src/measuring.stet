@@ -5,8 +5,9 @@ import ./rules/diary { Deal, Diary }
 import ./rules/history { summaries_of }
 import ./rules/level { Level }
 import ./rules/logbook { Score }
+import ./saving
 
-live saved = storage.slot("sittings", Diary())
+live saved = storage.slot("sittings", Diary(), shows_notice: false)
 
 // The round on this tab's tray, if a sitting dealt it and hasn't counted it.
 var own_deal: Deal? = none
@@ -19,6 +20,7 @@ var acted_at: Moment? = none
 
 pub live diary = @saved.value
 pub live is_unreadable = @saved.is_unreadable
+pub live is_unsaved = @saved.has_failed
 pub live is_on = @diary.under_way is not none
 pub live summaries = summaries_of(@diary.finished)
 pub live is_own_round_awaited = @own_deal is not none and @own_deal == @diary.unanswered
@@ -36,21 +38,29 @@ pub live next_level: Level? = match @diary.upcoming() {
   else => none
 }
 
-pub fn begin() { @saved.change(diary => diary.begin()) }
-pub fn abandon() { @saved.change(diary => diary.abandon()) }
-pub fn clear() { @saved.set(Diary()) }
+pub fn begin() { change(diary => diary.begin()) }
+pub fn abandon() { change(diary => diary.abandon()) }
+
+pub fn clear() {
+  claim saving.report called
+
+  // If a needless save failed, the notice would outlast any number of saved practice rounds.
+  @saved.read_again()
+  if @diary != Diary() or @is_unreadable or @is_unsaved { @saved.set(Diary()) }
+  saving.report(@is_unsaved)
+}
 
 // Returns the level to play, or none if the sitting turns out to be over.
 pub fn go_on() -> Level? {
   (deal, now) = (Deal { id: page.uuid() }, act_now())
-  level = @saved.change(diary => diary.go_on(deal, now))
+  level = change(diary => diary.go_on(deal, now))
   @own_deal = if level is none { none } else { deal }
   level
 }
 
 pub fn record(score: Score) {
   (deal, now) = (@own_deal else return, act_now())
-  @counted_in = @saved.change(diary => {
+  @counted_in = change(diary => {
     earlier = diary.finished.size
     if diary.answer(deal, score, now) { some(earlier) } else { none }
   })
@@ -70,7 +80,7 @@ pub fn leave_round() {
   @acted_at = none
   @counted_in = none
   (deal, now) = (@own_deal else return, act_now())
-  @saved.change(diary => diary.drop_round(deal, now))
+  change(diary => diary.drop_round(deal, now))
   @own_deal = none
 }
 
@@ -78,4 +88,12 @@ fn act_now() -> Moment {
   now = Clock.now()
   @acted_at = now
   now
+}
+
+fn change<R: Owned>(make_change: pure fn(edit Diary) -> R) -> R {
+  claim saving.report called
+
+  outcome = @saved.change(make_change)
+  saving.report(@is_unsaved)
+  outcome
 }

@@ -6,8 +6,9 @@ import ./rules/coach { advise }
 import ./rules/level { Level }
 import ./rules/logbook { Logbook, score_of }
 import ./rules/round { Round }
+import ./saving
 
-live saved = storage.slot("logbook", Logbook {})
+live saved = storage.slot("logbook", Logbook {}, shows_notice: false)
 
 // The player's own choice overrides the advice for one round.
 var chosen_level: Level? = none
@@ -19,6 +20,7 @@ var own_round: OwnRound? = none
 
 pub live logbook = @saved.value
 pub live is_unreadable = @saved.is_unreadable
+pub live is_unsaved = @saved.has_failed
 pub live advice = advise(@logbook)
 pub live next_level = @chosen_level else @advice.level
 
@@ -44,7 +46,7 @@ pub fn record(round: Round) {
   proved require round.phase() == :answered
 
   (score, id) = (score_of(round), page.uuid())
-  @saved.change(logbook => logbook.add(score, id))
+  change(logbook => logbook.add(score, id))
   measuring.record(score)
   @own_round = OwnRound { id, level: score.level }
   @chosen_level = none
@@ -59,12 +61,23 @@ pub fn take_back() {
 }
 
 // Returns false if another tab has cleared the round, which this one may not have heard yet.
-pub fn forget(id: Text) -> Bool { @saved.change(logbook => logbook.take_back(id)) }
+pub fn forget(id: Text) -> Bool { change(logbook => logbook.take_back(id)) }
 
 pub fn leave_round() { @own_round = none }
 
 pub fn clear() {
+  claim saving.report called
+
   @saved.set(Logbook {})
+  saving.report(@is_unsaved)
   measuring.clear()
   @chosen_level = none
+}
+
+fn change<R: Owned>(make_change: pure fn(edit Logbook) -> R) -> R {
+  claim saving.report called
+
+  outcome = @saved.change(make_change)
+  saving.report(@is_unsaved)
+  outcome
 }

@@ -1,10 +1,12 @@
 // Whether the game is heard.
 import storage
 import ./rules/cues { Cue }
+import ./saving
 import ./speaker { Speaker }
 
-live saved = storage.slot("sound", true)
+live saved = storage.slot("sound", true, shows_notice: false)
 pub live is_on = @saved.value
+pub live is_unsaved = @saved.has_failed
 
 // Call this from the handler of a click or a key press, before anything is awaited.
 pub fn wake() {
@@ -16,7 +18,10 @@ pub fn play(cue: Cue) {
 }
 
 pub fn toggle() {
+  claim saving.report called
+
   @saved.set(not @is_on)
+  saving.report(@is_unsaved)
   wake()
   play(:pick)
 }

@@ -7,6 +7,7 @@ import ../measuring
 import ../progress
 import ../rules/level { Level, ShownSpeed, Speed }
 import ../rules/round { Round }
+import ../saving
 import ./controls { StepButton }
 import ./next_round { NextRound }
 import ./review { Review }
@@ -18,7 +19,13 @@ pub view Panel() {
   live words = if game.round is some(round) { words_for(round) } else { welcome() }
 
   <section id="panel" class="panel" aria-label="The round">
-    // Without these, Stet's own notices, such as that a save failed, would float over the tray.
+    if saving.is_notice_due {
+      <div id="unsaved" class="notices" role="alert">
+        "Your changes couldn't be saved on this device. "
+        <button on.click={saving.dismiss_notice()}>"Dismiss"</button>
+      </div>
+    }
+    // Without these, Stet's own notices would float over the tray.
     <Notices class="notices"/>
     <Notices status class="notices"/>
     if progress.is_unreadable {
@@ -148,12 +155,7 @@ view Picks(round: Round) {
       <span class.filled={slot < round.picks.size}><Icon name={icons.gem}/></span>
     }
   </div>
-  <StepButton
-    id="check"
-    class="primary"
-    disabled={not round.can_answer()}
-    on.press={game.answer()}
-  >
+  <StepButton id="check" class="primary" disabled={not round.can_answer()} on.press={game.answer()}>
     "Check my picks"
   </StepButton>
 }
