@@ -56,8 +56,9 @@ class Browser:
         return outcome["result"].get("value")
 
     def press(self, key):
-        for kind in ["keyDown", "keyUp"]:
-            self.call("Input.dispatchKeyEvent", type=kind, key=key)
+        text = "\r" if key == "Enter" else key
+        self.call("Input.dispatchKeyEvent", type="keyDown", key=key, text=text)
+        self.call("Input.dispatchKeyEvent", type="keyUp", key=key)
 
     def close(self):
         self.process.terminate()
@@ -99,24 +100,60 @@ def crash_graphics(browser):
     wait_for("the browser to restore its graphics", lambda: browser.run("was_restored"))
 
 
-def expect_unharmed(browser, what, reset):
-    before = (picture(browser), panel(browser))
-    assert has_tray(before[0])
-    reset(browser)
-    wait_for(f"{what} to look as it did", lambda: (picture(browser), panel(browser)) == before, 20)
+def restore_last(browser, canvas):
+    """Each canvas comes back in its own time. Until the last does, what's drawn from it is blank."""
+    browser.run(f"""{{
+      const late = document.querySelectorAll('canvas')[{canvas}];
+      for (const it of [late, document.querySelector('#tray')]) it.getContext('2d').reset();
+      late.dispatchEvent(new Event('contextrestored'));
+    }}""")
+
+
+def sight(browser):
+    return picture(browser), panel(browser)
+
+
+def expect_unharmed(browser, what):
+    """Once the page is at rest, no reset may change its picture or its words."""
+    def is_at_rest():
+        earlier = sight(browser)
+        time.sleep(1)
+        return has_tray(earlier[0]) and sight(browser) == earlier
+
+    wait_for(f"{what} to be at rest", is_at_rest)
+    before = sight(browser)
+    crash_graphics(browser)
+    wait_for(f"{what} to look as it did", lambda: sight(browser) == before, 30)
+    for canvas in range(browser.run("document.querySelectorAll('canvas').length")):
+        restore_last(browser, canvas)
+        wait_for(f"{what} to follow canvas {canvas}", lambda: sight(browser) == before, 30)
 
 
 def play(browser, address):
+    less_motion = {"name": "prefers-reduced-motion", "value": "reduce"}
+    browser.call("Emulation.setEmulatedMedia", features=[less_motion])
     browser.call("Page.navigate", url=address)
     wait_for("the page", lambda: "Drop the diamonds" in panel(browser))
+    expect_unharmed(browser, "the still tray")
+
     browser.press("Enter")
+    wait_for("the swirl", lambda: "Keep your eyes on them" in panel(browser))
+    crash_graphics(browser)
+    wait_for("the moving tray", lambda: has_tray(picture(browser)), 30)
+
     wait_for("the stop", lambda: "Pick out 3 diamonds" in panel(browser))
     browser.press("a")
     wait_for("the pick", lambda: "Choose 2 more" in panel(browser))
-    expect_unharmed(browser, "the tray with one pick", crash_graphics)
+    expect_unharmed(browser, "the tray with one pick")
 
-    for key in ["b", "c", "Enter", "Enter"]:
+    for key in ["b", "c", "Enter", "r"]:
         browser.press(key)
+    wait_for("the replay", lambda: "Pause" in panel(browser))
+    time.sleep(1)
+    browser.press("r")
+    expect_unharmed(browser, "the paused replay")
+
+    browser.press("Enter")
     wait_for("the next round", lambda: "Stop this round" in panel(browser))
     assert has_tray(picture(browser)), "The next round has no tray."
 
