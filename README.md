@@ -91,6 +91,7 @@ The rounds above are practice, and their chart is a rough guide. To find out whe
 - Each save that fails brings up a notice in the panel, even after it's been dismissed. The page scrolls to it, except during a round. It goes once the rounds, the sittings and the sound setting are all saved. Each of those is tried again only at its own next change, so a saved practice round doesn't end the notice about a sitting.
 - If the saved rounds can't be read, the chart starts afresh, and the panel says so until a new round is saved. That save copies the old text to the key `logbook.unread`.
 - With sound on, the audio is started or woken within the click or key press that starts a round, or that turns sound on. Safari is said to need that, but it's untried.
+- If the browser resets its graphics, as after a driver's crash, the whole picture is drawn again once it's given back. A round that's moving carries on meanwhile, unseen, and counts as usual.
 - If your device asks for less motion, the tray is still until you start a round.
 
 ## The rules, and how they're kept
@@ -153,6 +154,8 @@ A browser has no lock on its storage, so if two tabs change the rounds or a sitt
 - **They're about calls that return,** and those about the page assume Stet's experimental model of pages.
 
 Page tests play whole rounds by pointer and by keyboard, and a whole sitting by pointer, and read back the words, the chart, the list's scrolling and the canvas's pixels, including the replay's letters and what shows through a napkin. They check which sounds are asked for and when the audio is woken, but nobody has listened to it.
+
+test/graphics_reset.py crashes Chromium's graphics process under the built page: on the still tray, in a swirl, in mid-pick and in a paused replay. `stet test --scripts` runs it, and it needs Python 3.10 or later.
 
 ## The code
 

@@ -14,6 +14,15 @@ fn pixels_for_window() -> Int {
 pub view Stage() {
   var pixels = pixels_for_window()
   var backdrop_pixels = 0
+  var restorations = 0
+
+  // After the browser resets its graphics, the canvases come back blank, in either order.
+  fn repaint_when_restored(canvas: HTMLCanvasElement) {
+    canvas.on_contextrestored(_ => {
+      @backdrop_pixels = 0
+      @restorations += 1
+    })
+  }
 
   task follow_window {
     loop {
@@ -23,7 +32,7 @@ pub view Stage() {
   }
 
   task repaint {
-    restart on game.scene, @pixels
+    restart on game.scene, @pixels, @restorations
 
     await next_draw()
     backdrop = document.element("canvas#backdrop")
@@ -35,7 +44,13 @@ pub view Stage() {
   }
 
   <div class="stage" id="stage">
-    <canvas id="backdrop" width={@pixels} height={@pixels} hidden></canvas>
+    <canvas
+      id="backdrop"
+      width={@pixels}
+      height={@pixels}
+      hidden
+      on.mount={repaint_when_restored(element)}
+    ></canvas>
     <div class="picture">
       <canvas
         id="tray"
@@ -43,6 +58,7 @@ pub view Stage() {
         height={@pixels}
         role="img"
         aria-label="A tray of ice"
+        on.mount={repaint_when_restored(element)}
       ></canvas>
       if game.round is some(round) and round.phase() == :picking { <PieceButtons round={round}/> }
     </div>
