@@ -64,7 +64,7 @@ h1, h2 { font-family: var(--font-heading); }
 
 @media (max-aspect-ratio: 1), (max-width: 40rem) {
   /* The whole page scrolls here, and a change to the words below the tray mustn't shift it. */
-  :root { scrollbar-gutter: stable; }
+  @media not (pointer: coarse) { :root { overflow-y: scroll; } }
   .game:has(.piece) { overflow-anchor: none; }
 
   .game {
