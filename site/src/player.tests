@@ -126,3 +126,12 @@ pub fn play_sitting(tab: BrowserTab, plays: Str) {
     expect detail(tab) == "{diamonds} diamonds at {speed} cm/s."
   }
 }
+
+pub fn history_of(tab: BrowserTab) -> List<Text> {
+  tab.click("History")
+  rows = tab.texts(css("tbody tr:has(button)"))
+  expect tab.is_visible("You haven't finished a sitting yet.") == rows.is_empty()
+  expect tab.is_visible(css("#trend")) == (rows.size >= 2)
+  tab.click("Close")
+  rows
+}

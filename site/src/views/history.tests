@@ -1,21 +1,12 @@
 import json
-import test_tabs { BrowserTab, css, open_blank_tab }
+import test_tabs { css, open_blank_tab }
 import ../dealer { Dealer }
 import ../player {
-  KnownDealer, begin_sitting, open_quick_game, open_with, play, play_sitting, result_shown, up_next,
+  KnownDealer, begin_sitting, history_of, open_quick_game, open_with, play, play_sitting, result_shown, up_next,
 }
 import ../rules/helpers { diary_of, mixed_plays }
 
 with test_tabs, Dealer = KnownDealer {}
-
-fn history_of(tab: BrowserTab) -> List<Text> {
-  tab.click("History")
-  rows = tab.texts(css("tbody tr:has(button)"))
-  expect tab.is_visible("You haven't finished a sitting yet.") == rows.is_empty()
-  expect tab.is_visible(css("#trend")) == (rows.size >= 2)
-  tab.click("Close")
-  rows
-}
 
 test "a whole sitting stays in the history through practice, reloads and an ended one, until Clear" {
   set_time_limit(10m)

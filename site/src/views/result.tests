@@ -1,8 +1,8 @@
-import test_tabs { css, wait }
+import test_tabs { BrowserTab, css, wait }
 import ../dealer { Dealer }
 import ../player {
-  KnownDealer, answer, detail, headline, news, open_with, play_sitting, result_shown, up_next,
-  wait_for_the_stop,
+  KnownDealer, answer, begin_sitting, detail, headline, history_of, news, open_quick_game,
+  open_with, play_sitting, result_shown, up_next, wait_for_the_stop,
 }
 import ../rules/helpers { mixed_plays }
 
@@ -111,4 +111,44 @@ test "a round that the screen slowed reads lower, but doesn't change the levels"
   play_sitting(tab, "FMM MMF MFF FMM FFM")
   expect result_shown(tab)[..2]
     == ["Overall: 16 cm/s, with no drops.", "2 diamonds: 27 cm/s (22 to 30)"]
+}
+
+fn end_sitting(tab: BrowserTab) {
+  tab.click("End this sitting")
+  tab.click("End it")
+}
+
+// Whichever of a result and the words about its sitting's end the panel has.
+fn traces_of_ending(tab: BrowserTab) -> List<Str> {
+  phrases = ["Overall", "last round", "The sitting is over", "Its result is kept", "Round 24 was"]
+  phrases.filter(words => tab.has_text(css("#panel"), words))
+}
+
+test "ending a sitting early, in either tab, doesn't bring back the previous result" {
+  set_time_limit(120s)
+  tab = open_with(["F".repeat(23)])
+  play_sitting(tab, "F")
+  expect result_shown(tab)[0] == "Overall: 34 cm/s, with no drops."
+  expect traces_of_ending(tab) == ["Overall", "last round"]
+
+  is_elsewhere = each(false, true)
+  ending = if is_elsewhere { open_quick_game() } else { tab }
+  begin_sitting(ending)
+  if is_elsewhere { play_sitting(ending, "FM") }
+  end_sitting(ending)
+  expect traces_of_ending(tab).is_empty()
+  expect history_of(tab) == ["1. Mar 1, 2027 at least 40 at least 35 at least 28 34 0"]
+}
+
+test "ending a sitting early doesn't bring back the words about the previous one's last drop" {
+  tab = open_with(["D" + "F".repeat(23)])
+  tab.click("Start round 24")
+  tab.click("Stop this round")
+  expect result_shown(tab)[0] == "Overall: 32 cm/s, with 2 drops."
+  expect traces_of_ending(tab).size == 5
+
+  begin_sitting(tab)
+  end_sitting(tab)
+  expect traces_of_ending(tab).is_empty()
+  expect history_of(tab) == ["1. Mar 1, 2027 at least 40 at least 35 22 32 2"]
 }
