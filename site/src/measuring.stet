@@ -29,7 +29,7 @@ pub live is_own_round_counted = @counted_in is not none
 
 // The sitting that this tab has just finished.
 pub live just_finished = match @diary.finished.last() {
-  some(last) if last.ended == @acted_at and not @is_on => some(last.sitting)
+  some(last) if last.ended == @acted_at and @diary.has_fresh_result() => some(last.sitting)
   else => none
 }
 

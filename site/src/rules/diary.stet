@@ -25,15 +25,26 @@ pub type Diary {
   claim every method {
     every at, it in old @finished { @finished.get(at) == it }
   }
+  // A result is fresh when its sitting finishes. Once it has stopped being so, it never is again.
+  claim every method {
+    if @finished.size > old @finished.size {
+      @has_fresh_result()
+    } else {
+      old @has_fresh_result() or not @has_fresh_result()
+    }
+  }
 
 pub Diary is Json
 
 pub fn Diary.new() -> Diary { Diary {} }
 
+// Whether the sitting that was begun last has finished.
+pub fn Diary.has_fresh_result(self) -> Bool { not @finished.is_empty() and @under_way is none }
+
 // If another tab has begun one already, that one goes on.
 pub fn Diary.begin(edit self) {
   claim @finished == old @finished and @unanswered == old @unanswered
-  claim @under_way == (old @under_way else Sitting())
+  claim @under_way == (old @under_way else Sitting()) and not @has_fresh_result()
 
   if @under_way is none { @under_way = Sitting() }
 }

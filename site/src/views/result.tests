@@ -1,9 +1,11 @@
+import json
 import test_tabs { BrowserTab, css, wait }
 import ../dealer { Dealer }
 import ../player {
   KnownDealer, answer, begin_sitting, detail, headline, history_of, news, open_quick_game,
   open_with, play_sitting, result_shown, up_next, wait_for_the_stop,
 }
+import ../rules/diary { Diary }
 import ../rules/helpers { mixed_plays }
 
 with test_tabs, Dealer = KnownDealer {}
@@ -151,4 +153,58 @@ test "ending a sitting early doesn't bring back the words about the previous one
   end_sitting(tab)
   expect traces_of_ending(tab).is_empty()
   expect history_of(tab) == ["1. Mar 1, 2027 at least 40 at least 35 22 32 2"]
+}
+
+type Finish = answer | stop | hide | reload
+
+fn finish_by(way: Finish) -> BrowserTab {
+  tab = open_with(["D" + "F".repeat(23)])
+  tab.click("Start round 24")
+  match way {
+    :answer => answer(tab, 6, 9, 0)
+    :stop => tab.click("Stop this round")
+    :hide => {
+      tab.hide()
+      tab.show()
+    }
+    :reload => {
+      tab.reload()
+      tab.click("Go on with the sitting")
+    }
+  }
+
+  expect tab.is_visible("Your result")
+  tab
+}
+
+type Sequel = practice | sitting_here | sitting_elsewhere | sitting_unheard | old_save_restored
+
+test "however a sitting finished, whatever sends its result from the panel does so for good" {
+  set_time_limit(120s)
+  (way, sequel) = (each(Finish.all), each(Sequel.all))
+  tab = finish_by(way)
+  saved = tab.stored(:local, "sittings") else panic("the result was saved")
+  match sequel {
+    :practice => {
+      tab.click(css(".panel button.primary"))
+      tab.click("Stop this round")
+    }
+    :sitting_here | :sitting_elsewhere => {
+      other = if sequel == :sitting_here { tab } else { open_quick_game() }
+      begin_sitting(other)
+      expect traces_of_ending(tab).is_empty() and headline(tab) != "You looked away"
+      end_sitting(other)
+    }
+    // A tab that's asleep learns only how the diary was left.
+    :sitting_unheard => {
+      var diary = json.decode<Diary>(saved)
+      diary.begin()
+      diary.abandon()
+      tab.store(:local, "sittings", json.encode(diary))
+    }
+    :old_save_restored => for text in ["damaged", saved] { tab.store(:local, "sittings", text) }
+  }
+
+  expect traces_of_ending(tab).is_empty() and headline(tab) != "You looked away"
+  expect history_of(tab).size == 1
 }
