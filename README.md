@@ -73,7 +73,7 @@ The rounds above are practice, and their chart is a rough guide. To find out whe
 
 - A page that has just opened can't tell a reload from a second tab. So an unanswered round is dropped when you go on, and until then the panel says what going on will do. If that was round 24 and its drop counts, going on gives the result.
 - A round that was shown at under 2 cm/s has no practice mark, so its speed is taken as 0. It reads 2 for a full score, and 0 for a miss.
-- The result appears in the tab that finishes the sitting, above the last replay, and stays until another round or sitting starts. After a reload, and in other tabs, it's in the history.
+- The result appears in the tab that finishes the sitting, above the last replay, and stays until that tab starts a round or any tab begins a sitting. It then leaves the panel for good, with the words about that sitting's end. After a reload, and in other tabs, it's in the history.
 - A sitting's date is when it finished, in your time zone. "Newest" and "previous" go by the order of finishing, whatever the clock said.
 - During a sitting, the practice chart outlines the sitting's next level, and clicking it does nothing. Afterwards, practice goes on from the last round that was answered.
 - If the saved sittings can't be read, the panel says so until you begin another or press Clear. That copies the old text to the key `sittings.unread`. The practice rounds are saved apart, and aren't affected.
@@ -140,7 +140,8 @@ All tabs share one saved *diary* of sittings. It notes each round as it's dealt,
 |-|-|-|
 | A finished sitting has exactly eight rounds for each number of diamonds. | It has 24, with 2, 4 and 6 diamonds in turn, each set at the speed that the rules above give. That holds for one that's read from storage too. | That the tray plays the level that the diary gives. |
 | No round counts twice, and every round that's dealt counts, except the first drop. | The diary takes one answer or drop for the round that it's waiting for, and ignores any other. Dealing a new round drops one that's still unanswered. The first drop is forgiven, and each later one counts. Ending a sitting early takes a yes, and adds no result to the diary. | That the page tells the diary when a round is dealt, answered, stopped or hidden, gives each round a new id, and saves each change, through reloads and in two tabs. What the panel says of a drop. |
-| Results come from a sitting's own rounds, and never change. | Playing, beginning or ending a sitting never changes or removes a finished one. The readings, results, ranges and overall are as given above, from that sitting's rounds alone. The history has each finished sitting once, newest first, paired with the one before it. It takes 5 cm/s to be better or worse. | The number of drops, which way round the pair is compared, and all of the words and charts. When the panel shows a result: ending a sitting early can bring back the previous one's (see REVIEWS.md). |
+| Results come from a sitting's own rounds, and never change. | Playing, beginning or ending a sitting never changes or removes a finished one. The readings, results, ranges and overall are as given above, from that sitting's rounds alone. The history has each finished sitting once, newest first, paired with the one before it. It takes 5 cm/s to be better or worse. | The number of drops, which way round the pair is compared, and all of the words and charts. |
+| A result that has left the panel never comes back to it. | The diary calls a result fresh when its sitting finishes. Beginning another sitting ends that, and nothing that's then done to the diary makes that result fresh again. | That the panel shows only a fresh result, in the tab that finished it, and that starting a round sends it away for good. |
 | A sitting's round keeps every rule of the tray. | It's dealt and answered by the same two functions as a practice round, so all that's proved of a round above holds for it. | The tests of the tray play practice rounds. |
 
 A browser has no lock on its storage, so if two tabs change the rounds or a sitting within a few milliseconds of each other, one change can be lost. A browser that's killed can lose its last minute of saves.

@@ -124,7 +124,9 @@ task watch_for_hiding {
   while Window.is_visible() { await Window.wait_for(["visibilitychange"]) }
 
   give_up()
-  @notice = :looked_away
+
+  // If that finished a sitting, the panel has other words, and these mustn't turn up when those go.
+  if measuring.just_finished is none { @notice = :looked_away }
 }
 
 task idle {

@@ -15,7 +15,8 @@ var own_deal: Deal? = none
 // The sitting that counts the answer on this tab's tray, by how many were finished before it.
 var counted_in: Int? = none
 
-// When this tab last dealt, answered or dropped a sitting's round, unless it has practiced since.
+// When this tab last dealt, answered or dropped a sitting's round, unless it has practiced since or
+// that sitting's result has left the panel.
 var acted_at: Moment? = none
 
 pub live diary = @saved.value
@@ -73,6 +74,14 @@ task release_own_round {
   run while not @is_on and @counted_in == some(@diary.finished.size)
 
   @counted_in = none
+}
+
+// A result leaves the panel for good, even if an older save comes back.
+task forget_result {
+  run while @just_finished is not none
+
+  on_exit(() => @acted_at = none)
+  await until false
 }
 
 // Call this as a round leaves the tray. If the sitting is still waiting for it, that's a drop.

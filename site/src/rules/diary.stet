@@ -18,6 +18,9 @@ pub type Diary {
   pub readonly under_way: Sitting? = none,
   // This round may still be on some tab's tray, or its page may have gone.
   pub readonly unanswered: Deal? = none,
+  // Whether a sitting has been ended early since the last one finished. A tab that slept through it
+  // has no other way to tell.
+  was_ended_early: Bool = false,
 }
   claim if @under_way is some(sitting) { sitting.rounds.size < 24 }
   claim if @unanswered is not none { @under_way is not none }
@@ -39,7 +42,9 @@ pub Diary is Json
 pub fn Diary.new() -> Diary { Diary {} }
 
 // Whether the sitting that was begun last has finished.
-pub fn Diary.has_fresh_result(self) -> Bool { not @finished.is_empty() and @under_way is none }
+pub fn Diary.has_fresh_result(self) -> Bool {
+  not @finished.is_empty() and @under_way is none and not @was_ended_early
+}
 
 // If another tab has begun one already, that one goes on.
 pub fn Diary.begin(edit self) {
@@ -52,6 +57,7 @@ pub fn Diary.begin(edit self) {
 pub fn Diary.abandon(edit self) {
   claim @under_way is none and @finished == old @finished
 
+  if @under_way is not none { @was_ended_early = true }
   @unanswered = none
   @under_way = none
 }
@@ -125,6 +131,7 @@ fn Diary.settle(edit self, take sitting: Sitting, now: Moment) {
   @unanswered = none
   if sitting.is_finished() {
     @under_way = none
+    @was_ended_early = false
     @finished.push(Finished { ended: now, sitting })
   } else {
     @under_way = sitting

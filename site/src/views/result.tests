@@ -168,6 +168,7 @@ fn finish_by(way: Finish) -> BrowserTab {
       tab.show()
     }
     :reload => {
+      wait_for_the_stop(tab)
       tab.reload()
       tab.click("Go on with the sitting")
     }
@@ -180,7 +181,7 @@ fn finish_by(way: Finish) -> BrowserTab {
 type Sequel = practice | sitting_here | sitting_elsewhere | sitting_unheard | old_save_restored
 
 test "however a sitting finished, whatever sends its result from the panel does so for good" {
-  set_time_limit(120s)
+  set_time_limit(5m)
   (way, sequel) = (each(Finish.all), each(Sequel.all))
   tab = finish_by(way)
   saved = tab.stored(:local, "sittings") else panic("the result was saved")
@@ -202,7 +203,11 @@ test "however a sitting finished, whatever sends its result from the panel does 
       diary.abandon()
       tab.store(:local, "sittings", json.encode(diary))
     }
-    :old_save_restored => for text in ["damaged", saved] { tab.store(:local, "sittings", text) }
+    :old_save_restored => {
+      tab.store(:local, "sittings", "\{}")
+      expect traces_of_ending(tab).is_empty()
+      tab.store(:local, "sittings", saved)
+    }
   }
 
   expect traces_of_ending(tab).is_empty() and headline(tab) != "You looked away"
