@@ -1,8 +1,9 @@
 import ./rules/film { Film }
 import ./rules/helpers { answered }
 import ./rules/level { Level, Speed }
-import ./rules/logbook { Logbook, score_of }
+import ./rules/logbook { Logbook, Score, score_of }
 import ./rules/round { Round, Seeds }
+import ./rules/sitting { Sitting }
 
 // The time from one of a screen's frames to the next, from 250 a second to under 3.
 type Gap = Int where 4 <= it <= 400
@@ -48,4 +49,26 @@ test "on any screen, the chart credits the speed at which the pieces were seen t
   // The chart's rows are 4 cm/s apart, and the physics keeps within a few percent of its speed.
   credited = 4 * (logbook.limit(2) else 0)
   expect F64(credited).is_near(seen, 2.0 + 0.04 * seen)
+}
+
+// A round of 2 diamonds at 40 cm/s on a quick screen, which freezes once in mid-swirl.
+fn found_after_freeze(seconds: Int) -> Score {
+  var round = Round(Level { diamonds: 2, speed: 10 }, Seeds { swirl: 1, diamonds: 1 })
+  var timer = FrameTimer(), now = 0, freeze_ms = 1000 * seconds
+  while round.is_moving() {
+    now += 16 + if round.film_ms() >= 4000 { replace(edit freeze_ms, 0) } else { 0 }
+    round.play_frame(timer.lap(F64(now)))
+  }
+
+  score_of(answered(round, 0))
+}
+
+test "a freeze counts for its whole length, in practice and in a sitting" {
+  (seconds, speed) = each((60, 1), (100, 1), (150, 0), (180, 0), (600, 0), (100 * 86_400, 0))
+  score = found_after_freeze(seconds)
+  expect Logbook { scores: [score] }.limit(2) == Speed.of(speed)
+
+  var sitting = Sitting()
+  sitting.answer(score)
+  expect sitting.rounds[0].outcome == :full(speed)
 }
