@@ -6,6 +6,12 @@ pub fn FrameTimer.new() -> FrameTimer { FrameTimer {} }
 
 // Takes a frame's time, and returns the milliseconds since the one before.
 pub fn FrameTimer.lap(edit self, frame_time: F64) -> u16 {
+  // No time goes uncounted, however long the gap.
+  claim @last_ms == frame_time.to_int_clamped(0, Int.max_value())
+  claim if old @last_ms is some(last) and @last_ms is some(now) and last <= now {
+    result == now - last
+  }
+
   now = frame_time.to_int_clamped(0, Int.max_value())
   gap = now - (@last_ms else now)
   @last_ms = now
