@@ -85,7 +85,7 @@ The rounds above are practice, and their chart is a rough guide. To find out whe
 - Your *limit* for a number of diamonds is the fastest speed at which you found them all in at least half of your rounds. One full score can set it, until more rounds at that speed outvote it, though a blind guess finds a single diamond one time in 16.
 - Pieces are *separate* when their middles are 56 mm apart, which leaves more than 2 cm between them.
 - A practice round counts once it's answered, unless it's taken back. One that's stopped, reloaded, or hidden in another tab while it moves doesn't count, so a player who stops whenever they lose track will chart only their successes.
-- On a slow screen, the swirl is held back wherever two pieces would otherwise seem to swap. At 24 frames a second or more, that costs under 1% of the speed in tests. At 40 cm/s a swirl takes about 5% longer at 20 frames a second, and nearly twice as long at 10. Below 10, every round is slowed. A slowed round counts at the chart's speed that's nearest to its average on the screen, and its result says so. A freeze lowers that average too, and under 2 cm/s a round gets no mark. The next level is still suggested from the speed that was set.
+- On a slow screen, the swirl is held back wherever two pieces would otherwise seem to swap. At 24 frames a second or more, that costs under 1% of the speed in tests. At 40 cm/s a swirl takes about 5% longer at 20 frames a second, and nearly twice as long at 10. Below 10, every round is slowed. A slowed round counts at the chart's speed that's nearest to its average on the screen, and its result says so. The average is taken over the 7.4 seconds at full speed. A freeze in that time lowers it too, and under 2 cm/s a round gets no mark. The next level is still suggested from the speed that was set.
 - A replay isn't held back on a slow screen. At 40 cm/s and 20 frames a second or fewer, two pieces can seem to swap in it. Every diamond and every pick carries its letter there, so only the other cubes can be mixed up.
 - Your rounds, your sittings and the sound setting are kept in this browser, and nothing is sent anywhere.
 - Each save that fails brings up a notice in the panel, even after it's been dismissed. The page scrolls to it, except during a round. It goes once the rounds, the sittings and the sound setting are all saved. Each of those is tried again only at its own next change, so a saved practice round doesn't end the notice about a sitting.
@@ -109,7 +109,7 @@ A whole swirl is worked out first, as a *film*, by physics that's never told whi
 These are proved too:
 
 - A swirl is held back only when two pieces would otherwise seem to swap, or when a frame comes more than 100 ms after the last. It never stalls.
-- A slowed round counts at the chart's speed that's nearest to its average, going by the times that the page measures between frames. Measuring those is only tested, and a freeze of over 65 seconds is measured too short (see REVIEWS.md).
+- A slowed round counts at the chart's speed that's nearest to its average, going by the times that the browser gives its frames. A freeze counts for its whole length, however long. That the page hands the round each gap that it measures is only tested.
 - An answer has exactly one pick for each diamond, and it's final. The score is full exactly when every diamond was picked. The count in a lower score is only tested.
 - Under All, a replay's encounters cover every frame in which a lost diamond was within 2 cm of a wrongly picked cube, and no other, and each marks the frame in which its pair was nearest. That one approach makes one encounter is only tested, as are the gap and the napkin that it reports.
 - Only a lost diamond can be followed. Following one leaves all of its encounters and no others, each with a pin and the number that it has under All. Which diamonds are offered is only tested. So are the pins' places, and that the list, the ticks and the slow motion keep to those encounters.

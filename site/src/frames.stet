@@ -1,21 +1,21 @@
 // Counts the time from one of the screen's frames to the next.
 
-pub type FrameTimer { last_ms: Int? = none }
+pub type FrameTimer { last_ms: Size? = none }
 
 pub fn FrameTimer.new() -> FrameTimer { FrameTimer {} }
 
 // Takes a frame's time, and returns the milliseconds since the one before.
-pub fn FrameTimer.lap(edit self, frame_time: F64) -> u16 {
+pub fn FrameTimer.lap(edit self, frame_time: F64) -> Size {
   // No time goes uncounted, however long the gap.
-  claim @last_ms == frame_time.to_int_clamped(0, Int.max_value())
+  claim @last_ms == frame_time.to_int_clamped(0, Size.largest())
   claim if old @last_ms is some(last) and @last_ms is some(now) and last <= now {
     result == now - last
   }
 
-  now = frame_time.to_int_clamped(0, Int.max_value())
+  now = frame_time.to_int_clamped(0, Size.largest())
   gap = now - (@last_ms else now)
   @last_ms = now
-  u16(gap.clamp(0, u16.max_value()))
+  max(gap, 0)
 }
 
 test "fractions of a millisecond aren't lost, and nor is a long gap" {

@@ -104,7 +104,7 @@ task play {
   }
 }
 
-fn advance(elapsed_ms: u16) {
+fn advance(elapsed_ms: Size) {
   if edit @replay is some(replay) {
     return replay.advance(without_leap(elapsed_ms), has_slow_motion: @has_slow_motion)
   }

@@ -9,7 +9,7 @@ import ./spot { mm }
 // After a longer gap than this, play goes on from where it was, and doesn't jump ahead.
 const longest_gap_ms = 100
 
-pub fn without_leap(elapsed_ms: u16) -> u16 { min(elapsed_ms, longest_gap_ms) }
+pub fn without_leap(elapsed_ms: Size) -> u16 { u16(min(elapsed_ms, longest_gap_ms)) }
 
 // Whether, for each piece, the one that's now nearest to where it was is that same piece.
 pub spec fn keeps_identities(film: Film, before: Int, now: Int) -> Bool {

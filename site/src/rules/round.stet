@@ -87,7 +87,7 @@ internal fn Round.advance(edit self, elapsed_ms: u16) {
 }
 
 // Moves on to the screen's next frame, but never so far that two pieces could seem to swap.
-pub fn Round.play_frame(edit self, elapsed_ms: u16) {
+pub fn Round.play_frame(edit self, elapsed_ms: Size) {
   spec due = old @film_ms() + min(elapsed_ms, 100)
   claim keeps_identities(@film, old @film_ms(), @film_ms())
   claim @film_ms() <= due and identical(@picks, old @picks)
