@@ -78,10 +78,11 @@ task release_own_round {
 
 // A result leaves the panel for good, even if an older save comes back.
 task forget_result {
-  run while @just_finished is not none
-
-  on_exit(() => @acted_at = none)
-  await until false
+  loop {
+    await until @just_finished is not none
+    await until @just_finished is none
+    @acted_at = none
+  }
 }
 
 // Call this as a round leaves the tray. If the sitting is still waiting for it, that's a drop.

@@ -2,7 +2,8 @@ import json
 import test_tabs { css, open_blank_tab }
 import ../dealer { Dealer }
 import ../player {
-  KnownDealer, begin_sitting, history_of, open_quick_game, open_with, play, play_sitting, result_shown, up_next,
+  KnownDealer, begin_sitting, history_of, open_quick_game, open_with, play, play_sitting,
+  result_shown, up_next,
 }
 import ../rules/helpers { diary_of, mixed_plays }
 
