@@ -91,7 +91,7 @@ The rounds above are practice, and their chart is a rough guide. To find out whe
 - Each save that fails brings up a notice in the panel, even after it's been dismissed. The page scrolls to it, except during a round. It goes once the rounds, the sittings and the sound setting are all saved. Each of those is tried again only at its own next change, so a saved practice round doesn't end the notice about a sitting.
 - If the saved rounds can't be read, the chart starts afresh, and the panel says so until a new round is saved. That save copies the old text to the key `logbook.unread`.
 - With sound on, the audio is started or woken within the click or key press that starts a round, or that turns sound on. Safari is said to need that, but it's untried.
-- If the browser resets its graphics, as after a driver's crash, the whole picture is drawn again once it's given back. A round that's moving carries on meanwhile, unseen, and counts as usual.
+- If the browser resets its graphics, as after a driver's crash, the whole picture is drawn again once it's given back. That has a limit: a round that's moving carries on meanwhile, unseen, and counts as usual, even in a sitting.
 - If your device asks for less motion, the tray is still until you start a round.
 
 ## The rules, and how they're kept
@@ -109,7 +109,7 @@ A whole swirl is worked out first, as a *film*, by physics that's never told whi
 These are proved too:
 
 - A swirl is held back only when two pieces would otherwise seem to swap, or when a frame comes more than 100 ms after the last. It never stalls.
-- A slowed round counts at the chart's speed that's nearest to its average, going by the times that the browser gives its frames. A freeze counts for its whole length, however long. That the page hands the round each gap that it measures is only tested.
+- A slowed round counts at the chart's speed that's nearest to its average, going by the times that the browser gives its frames. A freeze at full speed counts for its whole length, however long. That the page hands the round each gap that it measures is only tested, with gaps of up to a second.
 - An answer has exactly one pick for each diamond, and it's final. The score is full exactly when every diamond was picked. The count in a lower score is only tested.
 - Under All, a replay's encounters cover every frame in which a lost diamond was within 2 cm of a wrongly picked cube, and no other, and each marks the frame in which its pair was nearest. That one approach makes one encounter is only tested, as are the gap and the napkin that it reports.
 - Only a lost diamond can be followed. Following one leaves all of its encounters and no others, each with a pin and the number that it has under All. Which diamonds are offered is only tested. So are the pins' places, and that the list, the ticks and the slow motion keep to those encounters.
