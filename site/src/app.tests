@@ -1,5 +1,7 @@
 import test_tabs { css, role, wait }
-import ./player { KnownDealer, chosen_level, detail, headline, open_game, play, wait_for_the_stop }
+import ./player {
+  KnownDealer, chosen_level, detail, headline, open_game, picks, play, wait_for_the_stop,
+}
 import ./rules/film { Film }
 
 with test_tabs, Dealer = KnownDealer {}
@@ -49,7 +51,7 @@ test "an answer needs exactly one pick for each diamond" {
   tab.click("Piece B")
   expect tab.is_disabled("Check my picks") and tab.is_visible(role(:img, "2 of 3 picked"))
   tab.click("Piece D")
-  expect tab.texts(css(".piece[aria-pressed=true]")) == ["A", "C", "D"]
+  expect picks(tab) == ["A", "C", "D"]
   expect tab.is_focused("Check my picks")
 }
 
@@ -125,7 +127,7 @@ test "hiding the tab calls off a swirl, but keeps the picks of a tray that has s
   tab.click("Piece A")
   tab.hide()
   tab.show()
-  expect tab.texts(css(".piece[aria-pressed=true]")) == ["A"]
+  expect picks(tab) == ["A"]
 }
 
 test "no run of clicks, keys and reloads breaks the page" {

@@ -1,6 +1,6 @@
 import test_tabs { css, role, wait }
 import ./dealer { Dealer }
-import ./player { KnownDealer, headline, open_game, wait_for_the_stop }
+import ./player { KnownDealer, headline, open_game, picks, wait_for_the_stop }
 
 with test_tabs, Dealer = KnownDealer {}
 
@@ -17,7 +17,7 @@ test "a whole round can be played by keyboard" {
   wait_for_the_stop(tab)
   for key in ["d", "b", "enter", "escape", "n", "b", "p"] { tab.press(key) }
 
-  expect tab.texts(css(".piece[aria-pressed=true]")) == ["D", "N", "P"]
+  expect picks(tab) == ["D", "N", "P"]
   tab.key_down("enter")
   tab.key_repeat("enter")
   tab.key_up("enter")
@@ -56,7 +56,7 @@ test "every letter does the same with Shift as without" {
   wait_for_the_stop(tab)
   for letter in tab.texts(css(".piece")) {
     tab.press("{prefix}{letter.lower_ascii()}")
-    expect tab.texts(css(".piece[aria-pressed=true]")) == [letter]
+    expect picks(tab) == [letter]
     tab.click("Piece {letter}")
   }
 

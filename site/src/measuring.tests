@@ -3,7 +3,7 @@ import json
 import test_tabs { css, wait }
 import ./dealer { Dealer }
 import ./player {
-  KnownDealer, answer, begin_sitting, detail, headline, news, open_quick_game, open_with,
+  KnownDealer, answer, begin_sitting, detail, headline, news, open_quick_game, open_with_sittings,
   play_sitting, up_next, wait_for_the_stop,
 }
 import ./rules/helpers { diary_of, mixed_plays }
@@ -128,7 +128,7 @@ test "a tab that slept through another's going on still can't answer late" {
 
 test "no run of clicks, keys and reloads near a sitting's end breaks the page or its saved sittings" {
   set_time_limit(4m)
-  tab = open_with([mixed_plays, "D" + "F".repeat(22)])
+  tab = open_with_sittings([mixed_plays, "D" + "F".repeat(22)])
   tab.set_frame_rate(10)
   tab.run_random_steps(40)
   tab.reload()

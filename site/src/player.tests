@@ -1,10 +1,11 @@
-// What the page tests share: a dealer whose luck is known, and the steps of a round.
+// What the page tests share: a dealer whose luck is known, and the ways to open, play and read the
+// page.
 import json
-import test_tabs { BrowserTab, TestColor, becomes_true, css, open_blank_tab }
+import test_tabs { BoundingBox, BrowserTab, TestColor, becomes_true, css, open_blank_tab }
 import ./dealer { Dealer }
 import ./rules/cues { Cue }
 import ./rules/film { Frame }
-import ./rules/helpers { cubes_of, diamonds_of, diary_of, stopped_round }
+import ./rules/helpers { cubes_of, diamonds_of, diary_of, logbook_of, stopped_round }
 import ./rules/letters { letter_of }
 import ./rules/round { Round, Seeds }
 import ./rules/spot { Spot }
@@ -26,11 +27,39 @@ pub SilentSpeaker is Speaker {
 
 // Ten frames a second is the fewest at which the game keeps to real time, and then only up to
 // 16 cm/s.
-pub fn open_game() -> BrowserTab {
+pub fn open_game(
+  width: Int = 900,
+  height: Int = 600,
+  has_touch: Bool = false,
+  time_zone: Str? = none,
+) -> BrowserTab {
   tab = open_blank_tab()
-  tab.resize(900, 600)
+  if has_touch { tab.add_touch_screen() }
+  if time_zone is some(zone) { tab.set_time_zone(zone) }
+  tab.resize(width, height)
   tab.visit("/")
   tab.set_frame_rate(10)
+  tab
+}
+
+// At 24 frames a second, the game keeps to real time at every speed.
+pub fn open_quick_game() -> BrowserTab {
+  tab = open_game()
+  tab.set_frame_rate(24)
+  tab
+}
+
+// Each sitting is given as it is for `diary_of`.
+pub fn open_with_sittings(sittings: List<Text>) -> BrowserTab {
+  tab = open_quick_game()
+  tab.store(:local, "sittings", json.encode(diary_of(sittings)))
+  tab
+}
+
+// Each round is given as it is for `logbook_of`.
+pub fn open_with_rounds(rounds: [(Int, Int, Int)]) -> BrowserTab {
+  tab = open_game()
+  tab.store(:local, "logbook", json.encode(logbook_of(rounds)))
   tab
 }
 
@@ -40,6 +69,13 @@ pub fn chosen_level(tab: BrowserTab) -> List<Text> { tab.texts(css("output")) }
 pub fn reason(tab: BrowserTab) -> Text { tab.texts(css(".reason"))[0] }
 pub fn upshot_of(tab: BrowserTab) -> Text { tab.texts(css(".upshot"))[0] }
 pub fn cell(tip: Str) -> Text { css(".cell[data-tip^='{tip}']") }
+pub fn picks(tab: BrowserTab) -> List<Text> { tab.texts(css(".piece[aria-pressed=true]")) }
+pub fn tray_of(tab: BrowserTab) -> BoundingBox { tab.bounding_box(css("#stage")) }
+
+pub fn has_save_notice(tab: BrowserTab) -> Bool {
+  tab.count(css("#panel [role=alert]"), showing: "Your changes couldn't be saved on this device.")
+    == 1
+}
 
 // The color at a spot, or this many millimeters to the right of it and below it.
 pub fn color_at(tab: BrowserTab, spot: Spot, right: F64 = 0.0, down: F64 = 0.0) -> TestColor {
@@ -93,23 +129,19 @@ pub fn play_picking(tab: BrowserTab, letters: Str) {
   tab.click("Check my picks")
 }
 
-// At 24 frames a second, the game keeps to real time at every speed.
-pub fn open_quick_game() -> BrowserTab {
-  tab = open_game()
-  tab.set_frame_rate(24)
-  tab
-}
-
-// Each sitting is given as it is for `diary_of`.
-pub fn open_with(sittings: List<Text>) -> BrowserTab {
-  tab = open_quick_game()
-  tab.store(:local, "sittings", json.encode(diary_of(sittings)))
-  tab
-}
-
 pub fn begin_sitting(tab: BrowserTab) {
   tab.click("Measure me")
   tab.click("Begin")
+}
+
+pub fn end_sitting(tab: BrowserTab) {
+  tab.click("End this sitting")
+  tab.click("End it")
+}
+
+pub fn clear_everything(tab: BrowserTab) {
+  tab.click("Clear")
+  tab.click("Clear the chart")
 }
 
 pub fn news(tab: BrowserTab) -> Text { tab.texts(css(".news")).join(" ") }

@@ -1,20 +1,16 @@
 // What the panel says when the browser won't save.
-import test_tabs { BrowserTab, css, role }
+import test_tabs { BrowserTab, role }
 import ./dealer { Dealer }
 import ./player {
-  KnownDealer, answer, begin_sitting, open_quick_game, open_with, play, play_sitting,
+  KnownDealer, answer, begin_sitting, clear_everything, end_sitting, has_save_notice,
+  open_quick_game, open_with_sittings, play, play_sitting, tray_of,
 }
 
 with test_tabs, Dealer = KnownDealer {}
 
-fn has_notice(tab: BrowserTab) -> Bool {
-  tab.count(css("#panel [role=alert]"), showing: "Your changes couldn't be saved on this device.")
-    == 1
-}
-
 fn dismiss(tab: BrowserTab) {
   tab.click("Dismiss")
-  expect not has_notice(tab)
+  expect not has_save_notice(tab)
 }
 
 test "a dismissed notice comes back with the next round, and goes once all of them are saved" {
@@ -25,14 +21,14 @@ test "a dismissed notice comes back with the next round, and goes once all of th
   play(tab, 3, 4, 0)
   dismiss(tab)
   play(tab, 3, 5, 0)
-  expect has_notice(tab)
+  expect has_save_notice(tab)
   dismiss(tab)
   tab.click("Take it back")
-  expect has_notice(tab)
+  expect has_save_notice(tab)
 
   tab.set_storage_full(false)
   play(tab, 3, 5, 0)
-  expect not has_notice(tab)
+  expect not has_save_notice(tab)
   tab.reload()
   expect tab.is_visible("3 rounds")
 }
@@ -46,17 +42,17 @@ test "a dismissed notice comes back with a sitting's next round, and stays off t
   play_sitting(tab, "F")
   dismiss(tab)
   tab.click("Start round 5")
-  expect has_notice(tab)
-  expect not tab.bounding_box(role(:alert)).overlaps(tab.bounding_box(css("#stage")))
+  expect has_save_notice(tab)
+  expect not tab.bounding_box(role(:alert)).overlaps(tray_of(tab))
   answer(tab, 4, 5, 0)
-  expect has_notice(tab)
-  expect not tab.bounding_box(role(:alert)).overlaps(tab.bounding_box(css("#stage")))
+  expect has_save_notice(tab)
+  expect not tab.bounding_box(role(:alert)).overlaps(tray_of(tab))
 }
 
 // Takes a step that saves something while the storage is full.
 fn expect_told(tab: BrowserTab, step: fn()) {
   step()
-  expect has_notice(tab)
+  expect has_save_notice(tab)
   dismiss(tab)
 }
 
@@ -80,7 +76,7 @@ test "every kind of save that fails brings the notice back" {
   expect_told(tab, () => answer(tab, 4, 4, 0))
   for (button, yes) in [("End this sitting", "End it"), ("Clear", "Clear the chart")] {
     tab.click(button)
-    expect not has_notice(tab)
+    expect not has_save_notice(tab)
     expect_told(tab, () => tab.click(yes))
   }
 
@@ -90,16 +86,15 @@ test "every kind of save that fails brings the notice back" {
 test "saving the rounds doesn't end the notice about a sitting, or bring it back" {
   set_time_limit(120s)
   is_dismissed = each(false, true)
-  tab = open_with(["F"])
+  tab = open_with_sittings(["F"])
   tab.set_storage_full(true)
-  tab.click("End this sitting")
-  tab.click("End it")
+  end_sitting(tab)
   if is_dismissed { dismiss(tab) }
   tab.set_storage_full(false)
   play(tab, 3, 3, 0)
-  expect has_notice(tab) == not is_dismissed
+  expect has_save_notice(tab) == not is_dismissed
   begin_sitting(tab)
-  expect not has_notice(tab)
+  expect not has_save_notice(tab)
 }
 
 test "after a Clear that failed, the next round that's saved ends the notice if there were no sittings" {
@@ -107,12 +102,11 @@ test "after a Clear that failed, the next round that's saved ends the notice if 
   tab = open_quick_game()
   play(tab, 3, 3, 0)
   tab.set_storage_full(true)
-  tab.click("Clear")
-  tab.click("Clear the chart")
-  expect has_notice(tab)
+  clear_everything(tab)
+  expect has_save_notice(tab)
   tab.set_storage_full(false)
   play(tab, 3, 3, 0)
-  expect not has_notice(tab)
+  expect not has_save_notice(tab)
 }
 
 test "on a small phone, the notice is scrolled to, unless a round needs the tray in view" {
@@ -121,8 +115,7 @@ test "on a small phone, the notice is scrolled to, unless a round needs the tray
   tab.resize(568, 320)
   play(tab, 3, 3, 0)
   tab.set_storage_full(true)
-  tab.click("Clear")
-  tab.click("Clear the chart")
+  clear_everything(tab)
   notice = tab.bounding_box(role(:alert))
   expect notice.y > -1.0 and notice.y + notice.height < 321.0
 
@@ -130,6 +123,6 @@ test "on a small phone, the notice is scrolled to, unless a round needs the tray
   begin_sitting(tab)
   dismiss(tab)
   tab.click("Start round 1")
-  tray = tab.bounding_box(css("#stage"))
-  expect has_notice(tab) and tray.y > -1.0 and tray.y + tray.height < 321.0
+  tray = tray_of(tab)
+  expect has_save_notice(tab) and tray.y > -1.0 and tray.y + tray.height < 321.0
 }

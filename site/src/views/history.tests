@@ -1,9 +1,9 @@
 import json
-import test_tabs { css, open_blank_tab }
+import test_tabs { css }
 import ../dealer { Dealer }
 import ../player {
-  KnownDealer, begin_sitting, history_of, open_quick_game, open_with, play, play_sitting,
-  result_shown, up_next,
+  KnownDealer, begin_sitting, cell, clear_everything, end_sitting, history_of, open_game,
+  open_quick_game, open_with_sittings, play, play_sitting, result_shown, up_next,
 }
 import ../rules/helpers { diary_of, mixed_plays }
 
@@ -24,11 +24,10 @@ test "a whole sitting stays in the history through practice, reloads and an ende
   tab.click("End this sitting")
   tab.click("Keep going")
   expect up_next(tab).starts_with("Round 4 of 24") and history_of(tab) == listed
-  tab.click("End this sitting")
-  tab.click("End it")
+  end_sitting(tab)
   expect result_shown(tab).is_empty() and history_of(tab) == listed and tab.is_visible("27 rounds")
 
-  tab.click(css(".cell[data-tip^='2 diamonds at 40']"))
+  tab.click(cell("2 diamonds at 40"))
   play(tab, 2, 10, 0)
   tab.reload()
   expect history_of(tab) == listed
@@ -38,8 +37,7 @@ test "a whole sitting stays in the history through practice, reloads and an ende
 
   begin_sitting(tab)
   expect up_next(tab) == "Round 1 of 24 is next: 2 diamonds at 24 cm/s."
-  tab.click("Clear")
-  tab.click("Clear the chart")
+  clear_everything(tab)
   tab.reload()
   expect history_of(tab).is_empty()
     and tab.count(css(".cell path")) == 0
@@ -47,7 +45,7 @@ test "a whole sitting stays in the history through practice, reloads and an ende
 }
 
 test "the history lists the newest first, charts the overall, and shows the result that's chosen" {
-  tab = open_with(["D" + mixed_plays, "F".repeat(24), "M".repeat(24), "FF"])
+  tab = open_with_sittings(["D" + mixed_plays, "F".repeat(24), "M".repeat(24), "FF"])
   expect history_of(tab) == [
     "3. Feb 3, 2027 not found not found not found 0 0",
     "2. Feb 2, 2027 at least 40 at least 35 at least 28 34 0",
@@ -71,12 +69,9 @@ test "the history lists the newest first, charts the overall, and shows the resu
 
 test "a finger can use a sitting and the history on a small phone, whose own date is shown" {
   set_time_limit(120s)
-  tab = open_blank_tab()
-  tab.add_touch_screen()
-  tab.set_time_zone("Pacific/Auckland")
-  tab.resize(360, 640)
+  tab = open_game(width: 360, height: 640, has_touch: true, time_zone: "Pacific/Auckland")
   tab.store(:local, "sittings", json.encode(diary_of([mixed_plays, "F".repeat(24)])))
-  tab.visit("/")
+  tab.reload()
   for control in [
     "Measure me", "Begin", "Start round 1", "Stop this round", "History", "1. Feb 2, 2027",
   ] {
@@ -90,7 +85,7 @@ test "a finger can use a sitting and the history on a small phone, whose own dat
 }
 
 test "at 390 by 800, the list has an edge between its last row and the result" {
-  tab = open_with([mixed_plays, mixed_plays, mixed_plays])
+  tab = open_with_sittings([mixed_plays, mixed_plays, mixed_plays])
   tab.resize(390, 800)
   tab.click("History")
   tab.scroll_by(css(".sittings"), 0.0, 1000.0)

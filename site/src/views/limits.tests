@@ -1,20 +1,11 @@
-import json
 import test_tabs { BrowserTab, css, role }
 import ../dealer { Dealer }
 import ../player {
-  KnownDealer, cell, chosen_level, detail, open_game, play, play_picking, reason, upshot_of,
-  wait_for_the_stop,
+  KnownDealer, cell, chosen_level, clear_everything, detail, open_game, open_with_rounds, play,
+  play_picking, reason, upshot_of, wait_for_the_stop,
 }
-import ../rules/helpers { logbook_of }
 
 with test_tabs, Dealer = KnownDealer {}
-
-// Each round is given as its number of diamonds, its speed, and how many were found.
-fn open_after(rounds: [(Int, Int, Int)]) -> BrowserTab {
-  tab = open_game()
-  tab.store(:local, "logbook", json.encode(logbook_of(rounds)))
-  tab
-}
 
 test "an empty chart has no marks, and nothing to clear" {
   tab = open_game()
@@ -23,7 +14,7 @@ test "an empty chart has no marks, and nothing to clear" {
 }
 
 test "the chart marks each level that was played, and joins the limits" {
-  tab = open_after([
+  tab = open_with_rounds([
     (5, 2, 5), (2, 6, 2), (2, 7, 1), (3, 4, 3), (3, 4, 0), (3, 5, 3), (3, 5, 2), (3, 5, 1),
     (6, 1, 4),
   ])
@@ -89,12 +80,11 @@ test "a cell of the chart chooses the level, for one round" {
 }
 
 test "the chart is cleared only after asking" {
-  tab = open_after([(5, 2, 5)])
+  tab = open_with_rounds([(5, 2, 5)])
   tab.click("Clear")
   tab.click("Cancel")
   expect tab.is_visible("1 round")
-  tab.click("Clear")
-  tab.click("Clear the chart")
+  clear_everything(tab)
   tab.reload()
   expect tab.count(css(".cell path")) == 0 and chosen_level(tab) == ["3 diamonds", "12 cm/s"]
 }
@@ -143,8 +133,7 @@ test "the panel says that the saved rounds couldn't be read, until a new one is 
   expect tab.count(css("[data-tip^='3 diamonds at 12'] .held")) == 1
   expect tab.stored(:local, "logbook.unread") == some(cut_off_logbook)
 
-  tab.click("Clear")
-  tab.click("Clear the chart")
+  clear_everything(tab)
   expect not says_unreadable(tab)
   tab.reload()
   expect not says_unreadable(tab) and tab.count(css(".cell path")) == 0

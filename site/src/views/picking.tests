@@ -1,23 +1,14 @@
 // While the player is picking, the tray stays where it is on the screen.
 import json
-import test_tabs { BoundingBox, BrowserTab, css, open_blank_tab, wait }
+import test_tabs { BrowserTab, css, wait }
 import ../dealer { Dealer }
-import ../player { KnownDealer, begin_sitting, headline, wait_for_the_stop }
+import ../player {
+  KnownDealer, begin_sitting, has_save_notice, headline, open_game, picks, tray_of,
+  wait_for_the_stop,
+}
 import ../rules/helpers { diary_of }
 
 with test_tabs, Dealer = KnownDealer {}
-
-fn open_at(width: Int, height: Int, has_touch: Bool = false) -> BrowserTab {
-  tab = open_blank_tab()
-  if has_touch { tab.add_touch_screen() }
-  tab.resize(width, height)
-  tab.visit("/")
-  tab.set_frame_rate(10)
-  tab
-}
-
-fn tray_of(tab: BrowserTab) -> BoundingBox { tab.bounding_box(css("#stage")) }
-fn picks(tab: BrowserTab) -> List<Text> { tab.texts(css(".piece[aria-pressed=true]")) }
 
 // Presses the piece where it lies, since `tap` and `click` might scroll to it first.
 fn press_piece(tab: BrowserTab, letter: Str, by_finger: Bool = false) {
@@ -37,7 +28,7 @@ test "on a small screen, the last pick can be put back by pressing the same spot
   set_time_limit(5m)
   (width, height) = each((640, 360), (568, 320), (320, 454), (375, 553))
   by_finger = each(true, false)
-  tab = open_at(width, height, has_touch: by_finger)
+  tab = open_game(width: width, height: height, has_touch: by_finger)
   begin_sitting(tab)
   tab.click("Start round 1")
   wait_for_the_stop(tab)
@@ -62,7 +53,7 @@ test "on a small screen, the last pick can be put back by pressing the same spot
 
 test "on a small screen, typing the picks doesn't move the tray, and Enter checks them" {
   set_time_limit(120s)
-  tab = open_at(640, 360)
+  tab = open_game(width: 640, height: 360)
   tab.click("Drop the diamonds")
   wait_for_the_stop(tab)
   tray = tray_of(tab)
@@ -96,7 +87,7 @@ fn try_everything(tab: BrowserTab, look: fn()) {
 
 test "in any window, however far it's scrolled, nothing that happens in mid-pick moves the tray" {
   set_time_limit(5m)
-  tab = open_at(900, 600)
+  tab = open_game()
   tab.click("Drop the diamonds")
   wait_for_the_stop(tab)
   for (width, height) in windows {
@@ -115,7 +106,7 @@ test "in any window, however far it's scrolled, nothing that happens in mid-pick
 
 test "in any window, the last pick brings Check my picks into view, and it never covers the tray" {
   set_time_limit(5m)
-  tab = open_at(900, 600, has_touch: each(false, true))
+  tab = open_game(has_touch: each(false, true))
   begin_sitting(tab)
   for key in ["enter", "escape", "enter"] { tab.press(key) }
 
@@ -135,19 +126,19 @@ test "in any window, the last pick brings Check my picks into view, and it never
 test "a notice that comes or goes in mid-pick doesn't move the tray" {
   set_time_limit(120s)
   (width, height, distance) = each((568, 320, 0.0), (768, 1024, 2000.0))
-  tab = open_at(width, height)
+  tab = open_game(width: width, height: height)
   tab.set_storage_full(true)
   tab.click("Drop the diamonds")
   wait_for_the_stop(tab)
   tab.focus("Sound")
   var tray = tray_of(tab)
   tab.press("enter")
-  expect tab.is_visible("Dismiss") and tray_of(tab) == tray
+  expect has_save_notice(tab) and tray_of(tab) == tray
 
   tab.focus("Dismiss")
   tab.scroll_by(css("html"), 0.0, distance)
   wait(1s)
   tray = tray_of(tab)
   tab.press("enter")
-  expect not tab.is_visible("Dismiss") and tray_of(tab) == tray
+  expect not has_save_notice(tab) and tray_of(tab) == tray
 }

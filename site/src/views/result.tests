@@ -2,8 +2,8 @@ import json
 import test_tabs { BrowserTab, css, wait }
 import ../dealer { Dealer }
 import ../player {
-  KnownDealer, answer, begin_sitting, detail, headline, history_of, news, open_quick_game,
-  open_with, play_sitting, result_shown, up_next, wait_for_the_stop,
+  KnownDealer, answer, begin_sitting, detail, end_sitting, headline, history_of, news,
+  open_quick_game, open_with_sittings, play_sitting, result_shown, up_next, wait_for_the_stop,
 }
 import ../rules/diary { Diary }
 import ../rules/helpers { mixed_plays }
@@ -12,7 +12,7 @@ with test_tabs, Dealer = KnownDealer {}
 
 test "the last answer brings the result and its chart, beside that round's replay" {
   set_time_limit(120s)
-  tab = open_with(["FMM FFM MFF FMM MMF MFF FMM FF"])
+  tab = open_with_sittings(["FMM FFM MFF FMM MMF MFF FMM FF"])
   expect result_shown(tab).is_empty()
   play_sitting(tab, "M")
   expect result_shown(tab) == [
@@ -37,7 +37,7 @@ test "the last answer brings the result and its chart, beside that round's repla
 
 test "full scores all through are better, and the previous sitting is drawn behind" {
   set_time_limit(120s)
-  tab = open_with([mixed_plays, "F".repeat(23)])
+  tab = open_with_sittings([mixed_plays, "F".repeat(23)])
   play_sitting(tab, "F")
   expect result_shown(tab) == [
     "Overall: 34 cm/s, with no drops.",
@@ -51,7 +51,7 @@ test "full scores all through are better, and the previous sitting is drawn behi
 
 test "misses all through are worse, and have no ranges" {
   set_time_limit(120s)
-  tab = open_with([mixed_plays, "F".repeat(24), "M".repeat(23)])
+  tab = open_with_sittings([mixed_plays, "F".repeat(24), "M".repeat(23)])
   play_sitting(tab, "M")
   expect result_shown(tab) == [
     "Overall: 0 cm/s, with no drops.",
@@ -65,7 +65,7 @@ test "misses all through are worse, and have no ranges" {
 
 test "a stopped round that counts reads 0" {
   set_time_limit(120s)
-  tab = open_with(["D FMM FFM MFF FMM MMF MFF FMM"])
+  tab = open_with_sittings(["D FMM FFM MFF FMM MMF MFF FMM"])
   tab.click("Start round 22")
   tab.click("Stop this round")
   play_sitting(tab, "FM")
@@ -75,7 +75,7 @@ test "a stopped round that counts reads 0" {
 
 test "a last round that's dropped brings the result too, and no other round is dealt" {
   set_time_limit(120s)
-  tab = open_with([mixed_plays, "D FMM FFM MFF FMM MMF MFF FMM FF"])
+  tab = open_with_sittings([mixed_plays, "D FMM FFM MFF FMM MMF MFF FMM FF"])
   tab.click("Start round 24")
   if each(false, true) {
     wait_for_the_stop(tab)
@@ -97,7 +97,7 @@ test "a last round that's dropped brings the result too, and no other round is d
 
 test "a round that the screen slowed reads lower, but doesn't change the levels" {
   set_time_limit(10m)
-  tab = open_with(["FMM FFM"])
+  tab = open_with_sittings(["FMM FFM"])
   tab.click("Start round 7")
 
   // Three frames of a second each make the swirl 2.7 seconds late.
@@ -115,11 +115,6 @@ test "a round that the screen slowed reads lower, but doesn't change the levels"
     == ["Overall: 16 cm/s, with no drops.", "2 diamonds: 27 cm/s (22 to 30)"]
 }
 
-fn end_sitting(tab: BrowserTab) {
-  tab.click("End this sitting")
-  tab.click("End it")
-}
-
 // Whichever of a result and the words about its sitting's end the panel has.
 fn traces_of_ending(tab: BrowserTab) -> List<Str> {
   phrases = ["Overall", "last round", "The sitting is over", "Its result is kept", "Round 24 was"]
@@ -128,7 +123,7 @@ fn traces_of_ending(tab: BrowserTab) -> List<Str> {
 
 test "ending a sitting early, in either tab, doesn't bring back the previous result" {
   set_time_limit(120s)
-  tab = open_with(["F".repeat(23)])
+  tab = open_with_sittings(["F".repeat(23)])
   play_sitting(tab, "F")
   expect result_shown(tab)[0] == "Overall: 34 cm/s, with no drops."
   expect traces_of_ending(tab) == ["Overall", "last round"]
@@ -143,7 +138,7 @@ test "ending a sitting early, in either tab, doesn't bring back the previous res
 }
 
 test "ending a sitting early doesn't bring back the words about the previous one's last drop" {
-  tab = open_with(["D" + "F".repeat(23)])
+  tab = open_with_sittings(["D" + "F".repeat(23)])
   tab.click("Start round 24")
   tab.click("Stop this round")
   expect result_shown(tab)[0] == "Overall: 32 cm/s, with 2 drops."
@@ -158,7 +153,7 @@ test "ending a sitting early doesn't bring back the words about the previous one
 type Finish = answer | stop | hide | reload
 
 fn finish_by(way: Finish) -> BrowserTab {
-  tab = open_with(["D" + "F".repeat(23)])
+  tab = open_with_sittings(["D" + "F".repeat(23)])
   tab.click("Start round 24")
   match way {
     :answer => answer(tab, 6, 9, 0)

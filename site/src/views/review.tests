@@ -134,9 +134,9 @@ test "the page says so when the followed diamond had no encounter, and stays pau
 
 test "there's no choice of a diamond unless two were lost" {
   set_time_limit(120s)
-  (picks, choices) = each(("D N P", 0), ("B D P", 0), ("B C P", 3))
+  (letters, choices) = each(("D N P", 0), ("B D P", 0), ("B C P", 3))
   tab = open_game()
-  play_picking(tab, picks)
+  play_picking(tab, letters)
   expect tab.count(css(".follow button")) == choices
 }
 

@@ -1,8 +1,8 @@
 import test_tabs { css, role }
 import ../dealer { Dealer }
 import ../player {
-  KnownDealer, answer, begin_sitting, chosen_level, detail, headline, news, open_quick_game,
-  open_with, play, play_sitting, up_next,
+  KnownDealer, answer, begin_sitting, cell, chosen_level, clear_everything, detail, end_sitting,
+  has_save_notice, headline, news, open_quick_game, open_with_sittings, play, play_sitting, up_next,
 }
 import ../rules/helpers { mixed_plays }
 
@@ -36,7 +36,7 @@ test "a sitting sets its own levels, whatever is clicked on the chart, and outla
     (2, 24, "F"), (4, 16, "M"), (6, 8, "M"), (2, 28, "M"), (4, 12, "F"), (6, 4, "M"), (2, 24, "F"),
     (4, 16, "F"),
   ] {
-    tab.click(css(".cell[data-tip^='1 diamond at 40']"))
+    tab.click(cell("1 diamond at 40"))
     level = "{diamonds} diamonds at {speed} cm/s"
     expect up_next(tab) == "Round {at + 1} of 24 is next: {level}."
     expect tab.count(css(".cell.next[data-tip^='{level}']")) == 1
@@ -49,12 +49,11 @@ test "a sitting sets its own levels, whatever is clicked on the chart, and outla
 }
 
 test "a sitting is ended only after a yes, and the next starts over with its own forgiven drop" {
-  tab = open_with(["DFFF"])
+  tab = open_with_sittings(["DFFF"])
   tab.click("End this sitting")
   tab.click("Keep going")
   expect up_next(tab) == "Round 4 of 24 is next: 2 diamonds at 28 cm/s."
-  tab.click("End this sitting")
-  tab.click("End it")
+  end_sitting(tab)
   expect headline(tab) == "Don't blink" and chosen_level(tab) == ["3 diamonds", "12 cm/s"]
   begin_sitting(tab)
   for key in ["enter", "escape"] { tab.press(key) }
@@ -64,7 +63,7 @@ test "a sitting is ended only after a yes, and the next starts over with its own
 }
 
 test "the question goes if another tab ends the sitting, so that it can't end the next" {
-  (first, second) = (open_with(["F"]), open_quick_game())
+  (first, second) = (open_with_sittings(["F"]), open_quick_game())
   for tab in [first, second] { tab.click("End this sitting") }
 
   second.click("End it")
@@ -72,7 +71,7 @@ test "the question goes if another tab ends the sitting, so that it can't end th
 }
 
 test "Clear forgets a finished sitting or one that's under way, even with no rounds on the chart" {
-  tab = open_with([each("D", mixed_plays)])
+  tab = open_with_sittings([each("D", mixed_plays)])
   before = tab.stored(:local, "sittings")
   tab.click("Clear")
   expect tab.has_text(
@@ -81,18 +80,16 @@ test "Clear forgets a finished sitting or one that's under way, even with no rou
   )
   tab.click("Cancel")
   expect tab.stored(:local, "sittings") == before
-  tab.click("Clear")
-  tab.click("Clear the chart")
+  clear_everything(tab)
   tab.reload()
   expect tab.is_visible("Measure me") and not tab.is_visible("Clear")
 }
 
 test "a round from a sitting that has been cleared doesn't count in the next" {
   set_time_limit(120s)
-  (first, second) = (open_with([""]), open_quick_game())
+  (first, second) = (open_with_sittings([""]), open_quick_game())
   first.click("Start round 1")
-  second.click("Clear")
-  second.click("Clear the chart")
+  clear_everything(second)
   begin_sitting(second)
   second.click("Start round 1")
   answer(first, 2, 6, 0)
@@ -116,10 +113,10 @@ test "sittings that can't be read are set aside with a message, and the rounds a
 
 test "when the browser won't save, the panel says so, and the sitting goes on in this tab" {
   set_time_limit(120s)
-  tab = open_with([""])
+  tab = open_with_sittings([""])
   tab.set_storage_full(true)
   play_sitting(tab, "FM")
-  expect tab.has_text(role(:alert), "Your changes couldn't be saved on this device.")
+  expect has_save_notice(tab)
   expect up_next(tab) == "Round 3 of 24 is next: 6 diamonds at 8 cm/s." and news(tab) == ""
 }
 

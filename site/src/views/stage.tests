@@ -4,8 +4,8 @@ import test_tabs { BrowserTab, becomes_true, css, role, wait }
 import vectors { vec2 }
 import ../dealer { Dealer }
 import ../player {
-  KnownDealer, button_for, color_at, headline, open_game, play, play_picking, thing_at, things_in,
-  truth_of, wait_for_the_stop,
+  KnownDealer, button_for, color_at, has_save_notice, headline, open_game, play, play_picking,
+  thing_at, things_in, tray_of, truth_of, wait_for_the_stop,
 }
 import ../rules/encounters { encounters_in }
 import ../rules/film { Film, Frame }
@@ -148,10 +148,10 @@ test "on a small phone, starting a round brings the whole tray into view" {
   tab = open_game()
   tab.resize(360, 480)
   tab.scroll_by(css("#stage"), 0.0, 400.0)
-  expect becomes_true(2s, () => tab.bounding_box(css("#stage")).y < -50.0)
+  expect becomes_true(2s, () => tray_of(tab).y < -50.0)
   tab.click("Drop the diamonds")
   wait(500ms)
-  stage = tab.bounding_box(css("#stage"))
+  stage = tray_of(tab)
   expect stage.y > -1.0 and stage.y + stage.height <= 480.0
 }
 
@@ -216,12 +216,12 @@ test "when the browser won't save, the notice doesn't cover a piece in the next 
   play(tab, 3, 3, 0)
   tab.click("Next round")
   wait_for_the_stop(tab)
-  expect tab.has_text(role(:alert), "Your changes couldn't be saved on this device.")
+  expect has_save_notice(tab)
 
   // There's one window for each of the page's layouts.
   for (width, height) in [(900, 420), (1400, 700), (360, 400)] {
     tab.resize(width, height)
-    expect not tab.bounding_box(role(:alert)).overlaps(tab.bounding_box(css("#stage")))
+    expect not tab.bounding_box(role(:alert)).overlaps(tray_of(tab))
   }
 }
 

@@ -1,10 +1,10 @@
 import json
-import test_tabs { BoundingBox, BrowserTab, css, open_blank_tab, role, wait }
+import test_tabs { BoundingBox, BrowserTab, css, role, wait }
 import ../dealer { Dealer }
 import ../player {
-  KnownDealer, answer, begin_sitting, cell, chosen_level, detail, headline, news, open_game,
-  open_quick_game, open_with, play, play_picking, play_sitting, reason, up_next, upshot_of,
-  wait_for_the_stop,
+  KnownDealer, answer, begin_sitting, cell, chosen_level, clear_everything, detail, end_sitting,
+  has_save_notice, headline, news, open_game, open_quick_game, open_with_sittings, play,
+  play_picking, play_sitting, reason, up_next, upshot_of, wait_for_the_stop,
 }
 import ../rules/helpers { logbook_of, mixed_plays }
 
@@ -134,7 +134,7 @@ test "starting another round or reloading ends the offer, and the round stays" {
 
 test "a round that counts in a sitting can't be taken back, and the next in practice can" {
   set_time_limit(120s)
-  tab = open_with([mixed_plays[..mixed_plays.size - 2]])
+  tab = open_with_sittings([mixed_plays[..mixed_plays.size - 2]])
   for _ in 0..2 {
     play_sitting(tab, "F")
     expect offer(tab) == not_in_a_sitting
@@ -168,8 +168,7 @@ test "a round that another tab has cleared isn't mistaken for its twin" {
   set_time_limit(120s)
   (first, second) = (open_game(), open_game())
   play(first, 3, 3, 0)
-  second.click("Clear")
-  second.click("Clear the chart")
+  clear_everything(second)
   play(second, 3, 3, 0)
   expect offer(first) == nothing_left and offer(second) == "Take it back"
   for tab in [first, second] {
@@ -213,7 +212,7 @@ test "if the browser won't save, the round is taken back until a reload" {
   tab.set_storage_full(true)
   tab.click("Take it back")
   expect offer(tab) == taken_back and rounds(tab) == ""
-  expect tab.has_text(css("#panel"), "couldn't be saved")
+  expect has_save_notice(tab)
   tab.reload()
   expect rounds(tab) == if was_saved { "1 round" } else { "" }
 }
@@ -249,11 +248,7 @@ test "the keyboard can take a round back, and then go on" {
 test "a finger or a pointer can take a round back, and no control slides into the button's place" {
   set_time_limit(120s)
   (width, height, has_touch) = each((360, 640, true), (900, 600, false), (1280, 800, false))
-  tab = open_blank_tab()
-  if has_touch { tab.add_touch_screen() }
-  tab.resize(width, height)
-  tab.visit("/")
-  tab.set_frame_rate(10)
+  tab = open_game(width: width, height: height, has_touch: has_touch)
   play(tab, 3, 3, 1)
   tab.hover("Take it back")
   controls = css(".take-back, .transport")
@@ -265,7 +260,7 @@ test "a finger or a pointer can take a round back, and no control slides into th
 
 test "a sitting's round stays counted when another tab finishes the sitting" {
   set_time_limit(120s)
-  first = open_with([mixed_plays[..mixed_plays.size - 2]])
+  first = open_with_sittings([mixed_plays[..mixed_plays.size - 2]])
   play_sitting(first, "F")
   second = open_quick_game()
   play_sitting(second, "M")
@@ -274,7 +269,7 @@ test "a sitting's round stays counted when another tab finishes the sitting" {
 
 test "once a sitting is ended early, in either tab, the round on the tray can be taken back" {
   set_time_limit(120s)
-  (first, second) = (open_with([mixed_plays, "F"]), open_quick_game())
+  (first, second) = (open_with_sittings([mixed_plays, "F"]), open_quick_game())
   play_sitting(first, "M")
   ending = if each(false, true) { first } else { second }
   ending.click("End this sitting")
@@ -291,7 +286,7 @@ test "once a sitting is ended early, in either tab, the round on the tray can be
 
 test "a late answer can be taken back, and its drop stands" {
   set_time_limit(120s)
-  (first, second) = (open_with(["D"]), open_quick_game())
+  (first, second) = (open_with_sittings(["D"]), open_quick_game())
   for tab in [first, second] { tab.press("enter") }
 
   answer(second, 4, 4, 0)
@@ -313,8 +308,7 @@ test "a practice round can be taken back after a sitting begins, whose level sta
   tab.click("Take it back")
   expect rounds(tab) == "" and up_next(tab) == "Round 1 of 24 is next: 2 diamonds at 24 cm/s."
   expect tab.attribute(css(".cell.next"), "data-tip") == some("2 diamonds at 24 cm/s: not tried")
-  tab.click("End this sitting")
-  tab.click("End it")
+  end_sitting(tab)
   expect chosen_level(tab) == ["1 diamond", "8 cm/s"]
 }
 
