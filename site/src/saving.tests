@@ -1,9 +1,10 @@
-// What the panel says when the browser won't save.
-import test_tabs { BrowserTab, role }
+// What the panel says when the browser won't save, or what was saved can't be read.
+import test_tabs { BrowserTab, css, role }
 import ./dealer { Dealer }
 import ./player {
-  KnownDealer, answer, begin_sitting, clear_everything, end_sitting, has_save_notice,
-  open_quick_game, open_with_sittings, play, play_sitting, tray_of,
+  KnownDealer, answer, begin_sitting, clear_everything, end_sitting, has_save_notice, news,
+  open_game, open_quick_game, open_with_sittings, play, play_sitting, tray_of, up_next,
+  wait_for_the_stop,
 }
 
 with test_tabs, Dealer = KnownDealer {}
@@ -125,4 +126,92 @@ test "on a small phone, the notice is scrolled to, unless a round needs the tray
   tab.click("Start round 1")
   tray = tray_of(tab)
   expect has_save_notice(tab) and tray.y > -1.0 and tray.y + tray.height < 321.0
+}
+
+test "when the browser won't save, the notice doesn't cover a piece in the next round" {
+  set_time_limit(120s)
+  tab = open_game()
+  tab.set_storage_full(true)
+  play(tab, 3, 3, 0)
+  tab.click("Next round")
+  wait_for_the_stop(tab)
+  expect has_save_notice(tab)
+
+  // There's one window for each of the page's layouts.
+  for (width, height) in [(900, 420), (1400, 700), (360, 400)] {
+    tab.resize(width, height)
+    expect not tab.bounding_box(role(:alert)).overlaps(tray_of(tab))
+  }
+}
+
+test "when the browser won't save, the panel says so, and the sitting goes on in this tab" {
+  set_time_limit(120s)
+  tab = open_with_sittings([""])
+  tab.set_storage_full(true)
+  play_sitting(tab, "FM")
+  expect has_save_notice(tab)
+  expect up_next(tab) == "Round 3 of 24 is next: 6 diamonds at 8 cm/s." and news(tab) == ""
+}
+
+test "a damaged logbook doesn't stop the game" {
+  set_time_limit(120s)
+  tab = open_game()
+  tab.store(:local, "logbook", `{"scores":[{"level":{"diamonds":99,"speed":0},"found":1}]}`)
+  tab.reload()
+  play(tab, 3, 3, 0)
+  expect tab.is_visible("1 round")
+}
+
+const cut_off_logbook = `{"scores":[{"lev`
+
+fn says_unreadable(tab: BrowserTab) -> Bool {
+  tab.has_text(css("#panel"), "Your saved rounds couldn't be read, so the chart starts afresh.")
+}
+
+test "the panel says that the saved rounds couldn't be read, until a new one is saved" {
+  set_time_limit(120s)
+  tab = open_game()
+  expect not says_unreadable(tab)
+  tab.store(:local, "logbook", cut_off_logbook)
+  tab.reload()
+  expect says_unreadable(tab) and tab.count(css(".cell path")) == 0
+  tab.click("Drop the diamonds")
+  tab.click("Stop this round")
+  expect says_unreadable(tab)
+
+  play(tab, 3, 3, 0)
+  expect not says_unreadable(tab) and tab.is_visible("1 round")
+  expect tab.count(css("[data-tip^='3 diamonds at 12'] .held")) == 1
+  expect tab.stored(:local, "logbook.unread") == some(cut_off_logbook)
+
+  clear_everything(tab)
+  expect not says_unreadable(tab)
+  tab.reload()
+  expect not says_unreadable(tab) and tab.count(css(".cell path")) == 0
+}
+
+test "a round that couldn't be saved leaves the unreadable rounds, and the word about them" {
+  set_time_limit(120s)
+  tab = open_game()
+  tab.store(:local, "logbook", cut_off_logbook)
+  tab.reload()
+  tab.set_storage_full(true)
+  play(tab, 3, 3, 0)
+  expect tab.stored(:local, "logbook") == some(cut_off_logbook)
+  expect says_unreadable(tab)
+}
+
+test "sittings that can't be read are set aside with a message, and the rounds are kept" {
+  set_time_limit(120s)
+  message = "Your saved sittings couldn't be read, so the history starts afresh."
+  damaged =
+    each(`{"finished":[{"end`, `{"finished":[{"ended":"2027-01-08T12:00:00Z","sitting":{}}]}`)
+  tab = open_quick_game()
+  tab.store(:local, "logbook", `{"scores":[{"level":{"diamonds":3,"speed":2},"found":3}]}`)
+  tab.store(:local, "sittings", damaged)
+  tab.reload()
+  play(tab, 3, 3, 0)
+  expect tab.texts(css(".unreadable")) == [message] and tab.is_visible("2 rounds")
+  begin_sitting(tab)
+  expect not tab.is_visible(message) and tab.stored(:local, "sittings.unread") == some(damaged)
 }

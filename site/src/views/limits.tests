@@ -1,4 +1,4 @@
-import test_tabs { BrowserTab, css, role }
+import test_tabs { css, role }
 import ../dealer { Dealer }
 import ../player {
   KnownDealer, cell, chosen_level, clear_everything, detail, open_game, open_with_rounds, play,
@@ -100,54 +100,6 @@ test "rounds that overlap in two tabs are both kept" {
 
   for tab in [first, second] { tab.click("Check my picks") }
   for tab in [first, second] { expect tab.texts(css(".tally")) == ["2/2"] }
-}
-
-test "a damaged logbook doesn't stop the game" {
-  set_time_limit(120s)
-  tab = open_game()
-  tab.store(:local, "logbook", `{"scores":[{"level":{"diamonds":99,"speed":0},"found":1}]}`)
-  tab.reload()
-  play(tab, 3, 3, 0)
-  expect tab.is_visible("1 round")
-}
-
-const cut_off_logbook = `{"scores":[{"lev`
-
-fn says_unreadable(tab: BrowserTab) -> Bool {
-  tab.has_text(css("#panel"), "Your saved rounds couldn't be read, so the chart starts afresh.")
-}
-
-test "the panel says that the saved rounds couldn't be read, until a new one is saved" {
-  set_time_limit(120s)
-  tab = open_game()
-  expect not says_unreadable(tab)
-  tab.store(:local, "logbook", cut_off_logbook)
-  tab.reload()
-  expect says_unreadable(tab) and tab.count(css(".cell path")) == 0
-  tab.click("Drop the diamonds")
-  tab.click("Stop this round")
-  expect says_unreadable(tab)
-
-  play(tab, 3, 3, 0)
-  expect not says_unreadable(tab) and tab.is_visible("1 round")
-  expect tab.count(css("[data-tip^='3 diamonds at 12'] .held")) == 1
-  expect tab.stored(:local, "logbook.unread") == some(cut_off_logbook)
-
-  clear_everything(tab)
-  expect not says_unreadable(tab)
-  tab.reload()
-  expect not says_unreadable(tab) and tab.count(css(".cell path")) == 0
-}
-
-test "a round that couldn't be saved leaves the unreadable rounds, and the word about them" {
-  set_time_limit(120s)
-  tab = open_game()
-  tab.store(:local, "logbook", cut_off_logbook)
-  tab.reload()
-  tab.set_storage_full(true)
-  play(tab, 3, 3, 0)
-  expect tab.stored(:local, "logbook") == some(cut_off_logbook)
-  expect says_unreadable(tab)
 }
 
 test "at 1280 by 800, the whole chart and the next round's button are in view after a miss" {

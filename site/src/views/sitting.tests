@@ -2,7 +2,7 @@ import test_tabs { css, role }
 import ../dealer { Dealer }
 import ../player {
   KnownDealer, answer, begin_sitting, cell, chosen_level, clear_everything, detail, end_sitting,
-  has_save_notice, headline, news, open_quick_game, open_with_sittings, play, play_sitting, up_next,
+  headline, news, open_quick_game, open_with_sittings, play_sitting, up_next,
 }
 import ../rules/helpers { mixed_plays }
 
@@ -94,30 +94,6 @@ test "a round from a sitting that has been cleared doesn't count in the next" {
   second.click("Start round 1")
   answer(first, 2, 6, 0)
   expect news(first).contains("counts only as practice") and second.is_visible("Round 1 of 24")
-}
-
-test "sittings that can't be read are set aside with a message, and the rounds are kept" {
-  set_time_limit(120s)
-  message = "Your saved sittings couldn't be read, so the history starts afresh."
-  damaged =
-    each(`{"finished":[{"end`, `{"finished":[{"ended":"2027-01-08T12:00:00Z","sitting":{}}]}`)
-  tab = open_quick_game()
-  tab.store(:local, "logbook", `{"scores":[{"level":{"diamonds":3,"speed":2},"found":3}]}`)
-  tab.store(:local, "sittings", damaged)
-  tab.reload()
-  play(tab, 3, 3, 0)
-  expect tab.texts(css(".unreadable")) == [message] and tab.is_visible("2 rounds")
-  begin_sitting(tab)
-  expect not tab.is_visible(message) and tab.stored(:local, "sittings.unread") == some(damaged)
-}
-
-test "when the browser won't save, the panel says so, and the sitting goes on in this tab" {
-  set_time_limit(120s)
-  tab = open_with_sittings([""])
-  tab.set_storage_full(true)
-  play_sitting(tab, "FM")
-  expect has_save_notice(tab)
-  expect up_next(tab) == "Round 3 of 24 is next: 6 diamonds at 8 cm/s." and news(tab) == ""
 }
 
 test "the help explains a sitting, its drops and its result" {

@@ -1,11 +1,11 @@
 // These read the canvas's own pixels, and compare them with the known round's film.
 import math { tau }
-import test_tabs { BrowserTab, becomes_true, css, role, wait }
+import test_tabs { BrowserTab, becomes_true, css, wait }
 import vectors { vec2 }
 import ../dealer { Dealer }
 import ../player {
-  KnownDealer, button_for, color_at, has_save_notice, headline, open_game, play, play_picking,
-  thing_at, things_in, tray_of, truth_of, wait_for_the_stop,
+  KnownDealer, button_for, color_at, headline, open_game, play, play_picking, thing_at, things_in,
+  tray_of, truth_of, wait_for_the_stop,
 }
 import ../rules/encounters { encounters_in }
 import ../rules/film { Film, Frame }
@@ -207,22 +207,6 @@ test "an encounter's place has a dark pin, which lights up when it's chosen" {
   expect color_at(tab, place, right: 6.0).b < bare_tray.b - 15
   tab.click(css(".encounters li:last-child button"))
   expect color_at(tab, place).r > bare_tray.r + 40
-}
-
-test "when the browser won't save, the notice doesn't cover a piece in the next round" {
-  set_time_limit(120s)
-  tab = open_game()
-  tab.set_storage_full(true)
-  play(tab, 3, 3, 0)
-  tab.click("Next round")
-  wait_for_the_stop(tab)
-  expect has_save_notice(tab)
-
-  // There's one window for each of the page's layouts.
-  for (width, height) in [(900, 420), (1400, 700), (360, 400)] {
-    tab.resize(width, height)
-    expect not tab.bounding_box(role(:alert)).overlaps(tray_of(tab))
-  }
 }
 
 // How many dark strokes are crossed in going 14 mm this way, with this point in the middle.
