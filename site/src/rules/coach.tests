@@ -16,34 +16,29 @@ expect advice_after([(6, 2, 6), (6, 3, 5)]) == (1, 6, :back_to_one)
 expect advice_after([(4, 1, 0)]) == (1, 4, :back_to_one)
 expect advice_after([(1, 1, 0)]) == (1, 1, :back_to_one)
 
-test "following the advice finds a steady player's true limits within twenty rounds" {
-  limits = each([9, 7, 5, 3, 2, 1], [10, 10, 6, 5, 4, 3], [5, 3, 2, 1, 0, 0], [2, 1, 0, 0, 0, 0])
+// A steady player finds every diamond up to their limit for that many, and none above it. Returns
+// the limits on their chart once they've followed the advice for this many rounds, with 0 for none.
+fn limits_charted(true_limits: [Int], rounds: Int) -> List<Int> {
   var logbook = Logbook {}
-  for _ in 0..20 {
+  for _ in 0..rounds {
     level = advise(logbook).level
-    is_clean = level.speed <= limits[level.diamonds - 1]
-    logbook.scores.push(Score { level, found: if is_clean { level.diamonds } else { 0 } })
+    finds_all = level.speed <= true_limits[level.diamonds - 1]
+    logbook.scores.push(Score { level, found: if finds_all { level.diamonds } else { 0 } })
   }
 
-  for diamonds in 1..=6 {
-    expect (logbook.limit(diamonds) else 0) == limits[diamonds - 1]
-  }
+  List.filled_by(6, at => Int(logbook.limit(at + 1) else 0))
+}
+
+test "following the advice finds a steady player's true limits within twenty rounds" {
+  limits = each([9, 7, 5, 3, 2, 1], [10, 10, 6, 5, 4, 3], [5, 3, 2, 1, 0, 0], [2, 1, 0, 0, 0, 0])
+  expect limits_charted(limits, 20) == limits.list()
 }
 
 type Edge = Int where 0 <= it <= 10
 
 test "following the advice finds any steady player's limits within 31 rounds" (edges: [Edge; 6]) {
-  limits = edges.list().sorted().reversed()
-  var logbook = Logbook {}
-  for _ in 0..31 {
-    level = advise(logbook).level
-    is_clean = level.speed <= limits[level.diamonds - 1]
-    logbook.scores.push(Score { level, found: if is_clean { level.diamonds } else { 0 } })
-  }
-
-  for diamonds in 1..=6 {
-    expect (logbook.limit(diamonds) else 0) == limits[diamonds - 1]
-  }
+  limits = edges.map(edge => Int(edge)).sorted().reversed()
+  expect limits_charted(limits, 31) == limits
 }
 
 // A player who has set their own speeds, far apart, hasn't shown where their edge is.

@@ -195,12 +195,17 @@ test "a gold ring goes round the picked piece, and no other" {
   }
 }
 
-test "an encounter's place has a dark pin, which lights up when it's chosen" {
-  set_time_limit(120s)
+// Midway between the pair in the sixth encounter, when B, M and P are picked.
+fn sixth_pin() -> Spot {
   round = answered(stopped_round(3), 2)
   sixth = encounters_in(round)[5]
   spots = round.film.frames[sixth.nearest].layout.spots
-  place = Spot.nearest_to((spots[sixth.diamond].in_mm() + spots[sixth.cube].in_mm()) / 2.0)
+  Spot.nearest_to((spots[sixth.diamond].in_mm() + spots[sixth.cube].in_mm()) / 2.0)
+}
+
+test "an encounter's place has a dark pin, which lights up when it's chosen" {
+  set_time_limit(120s)
+  place = sixth_pin()
   tab = open_game()
   play(tab, 3, 3, 2)
   bare_tray = color_at(tab, place, right: 13.0)
@@ -279,10 +284,7 @@ test "in the replay, a cube can be seen through the napkin that covers it" {
 
 test "the followed diamond has a white halo, and only its encounters have pins" {
   set_time_limit(120s)
-  round = answered(stopped_round(3), 2)
-  sixth = encounters_in(round)[5]
-  spots = round.film.frames[sixth.nearest].layout.spots
-  place = Spot.nearest_to((spots[sixth.diamond].in_mm() + spots[sixth.cube].in_mm()) / 2.0)
+  (film, place) = (stopped_round(3).film, sixth_pin())
   tab = open_game()
   play_picking(tab, "B M P")
   wait(2s)
@@ -293,7 +295,7 @@ test "the followed diamond has a white halo, and only its encounters have pins" 
     bare_tray = color_at(tab, place, right: 13.0)
     expect (color_at(tab, place, right: 6.0).b < bare_tray.b - 15) == has_pin
     for letter in ["D", "N", "P", "B", "M"] {
-      spot = round.film.last_frame().layout.spots[piece_lettered(round.film, letter)]
+      spot = film.last_frame().layout.spots[piece_lettered(film, letter)]
       color = color_at(tab, spot, right: 29.0)
       expect (min(color.r, color.b) > 240) == (letter == choice)
     }
