@@ -130,6 +130,19 @@ test "hiding the tab calls off a swirl, but keeps the picks of a tray that has s
   expect picks(tab) == ["A"]
 }
 
+test "the words about looking away last only until the next round, and neither round counts" {
+  tab = open_game()
+  tab.click("Drop the diamonds")
+  wait(5s)
+  tab.hide()
+  tab.show()
+  expect headline(tab) == "You looked away"
+  expect detail(tab) == "That round doesn't count. Try another when you're ready."
+  tab.click("Drop the diamonds")
+  tab.click("Stop this round")
+  expect headline(tab) == "Don't blink" and tab.count(css(".rounds, .cell path")) == 0
+}
+
 test "no run of clicks, keys and reloads breaks the page" {
   set_time_limit(120s)
   tab = open_game()

@@ -1,10 +1,10 @@
 // What the panel says when the browser won't save, or what was saved can't be read.
-import test_tabs { BrowserTab, css, role }
+import test_tabs { BrowserTab, css, role, wait }
 import ./dealer { Dealer }
 import ./player {
-  KnownDealer, answer, begin_sitting, clear_everything, end_sitting, has_save_notice, news,
-  open_game, open_quick_game, open_with_sittings, play, play_sitting, tray_of, up_next,
-  wait_for_the_stop,
+  KnownDealer, answer, begin_sitting, clear_everything, end_sitting, has_save_notice, headline,
+  history_of, news, open_game, open_quick_game, open_with_sittings, play, play_sitting,
+  result_shown, tray_of, up_next, wait_for_the_stop,
 }
 
 with test_tabs, Dealer = KnownDealer {}
@@ -110,6 +110,12 @@ test "after a Clear that failed, the next round that's saved ends the notice if 
   expect not has_save_notice(tab)
 }
 
+// The window has to be 320 pixels high.
+fn is_notice_in_view(tab: BrowserTab) -> Bool {
+  notice = tab.bounding_box(role(:alert))
+  notice.y > -1.0 and notice.y + notice.height < 321.0
+}
+
 test "on a small phone, the notice is scrolled to, unless a round needs the tray in view" {
   set_time_limit(120s)
   tab = open_quick_game()
@@ -117,8 +123,7 @@ test "on a small phone, the notice is scrolled to, unless a round needs the tray
   play(tab, 3, 3, 0)
   tab.set_storage_full(true)
   clear_everything(tab)
-  notice = tab.bounding_box(role(:alert))
-  expect notice.y > -1.0 and notice.y + notice.height < 321.0
+  expect is_notice_in_view(tab)
 
   dismiss(tab)
   begin_sitting(tab)
@@ -126,6 +131,28 @@ test "on a small phone, the notice is scrolled to, unless a round needs the tray
   tab.click("Start round 1")
   tray = tray_of(tab)
   expect has_save_notice(tab) and tray.y > -1.0 and tray.y + tray.height < 321.0
+}
+
+test "on a small phone, a failed save scrolls to the notice at an answer, but not at a stop" {
+  set_time_limit(120s)
+  tab = open_with_sittings([""])
+  tab.resize(568, 320)
+  tab.set_storage_full(true)
+  tab.press("enter")
+  tab.scroll_by(css("html"), 0.0, 2000.0)
+  wait(1s)
+  tab.press("escape")
+  expect headline(tab) == "Your sitting" and not is_notice_in_view(tab)
+
+  tab.press("enter")
+  wait_for_the_stop(tab)
+  for key in ["a", "b"] { tab.press(key) }
+
+  tab.scroll_by(css("html"), 0.0, 2000.0)
+  wait(1s)
+  expect not is_notice_in_view(tab)
+  tab.press("enter")
+  expect is_notice_in_view(tab)
 }
 
 test "when the browser won't save, the notice doesn't cover a piece in the next round" {
@@ -151,6 +178,46 @@ test "when the browser won't save, the panel says so, and the sitting goes on in
   play_sitting(tab, "FM")
   expect has_save_notice(tab)
   expect up_next(tab) == "Round 3 of 24 is next: 6 diamonds at 8 cm/s." and news(tab) == ""
+}
+
+test "a sitting's rounds that couldn't be saved are saved with the next one that can" {
+  set_time_limit(3m)
+  tab = open_quick_game()
+  begin_sitting(tab)
+  play_sitting(tab, "FFF")
+  tab.set_storage_full(true)
+  play_sitting(tab, "FF")
+  expect has_save_notice(tab)
+  tab.set_storage_full(false)
+  play_sitting(tab, "M")
+  expect not has_save_notice(tab)
+  tab.reload()
+  expect tab.is_visible("6 rounds")
+  expect up_next(tab) == "Round 7 of 24 is next: 2 diamonds at 32 cm/s."
+}
+
+test "a result that couldn't be saved is shown, and a reload goes back to before its last round" {
+  set_time_limit(120s)
+  tab = open_with_sittings(["F".repeat(23)])
+  tab.set_storage_full(true)
+  play_sitting(tab, "F")
+  expect has_save_notice(tab) and result_shown(tab)[0] == "Overall: 34 cm/s, with no drops."
+  tab.reload()
+  expect up_next(tab) == "Round 24 of 24 is next: 6 diamonds at 36 cm/s." and news(tab) == ""
+  expect history_of(tab).is_empty()
+}
+
+test "a saved round doesn't end the notice about the sound, and a saved sound setting does" {
+  set_time_limit(120s)
+  tab = open_game()
+  tab.set_storage_full(true)
+  tab.click("Sound")
+  expect tab.attribute("Sound", "aria-pressed") == some("false") and has_save_notice(tab)
+  tab.set_storage_full(false)
+  play(tab, 3, 3, 0)
+  expect has_save_notice(tab)
+  tab.click("Sound")
+  expect not has_save_notice(tab)
 }
 
 test "a damaged logbook doesn't stop the game" {

@@ -44,3 +44,15 @@ test "following the advice finds any steady player's limits within 31 rounds" (e
 // A player who has set their own speeds, far apart, hasn't shown where their edge is.
 expect advice_after([(3, 2, 3), (3, 10, 0)]) == (3, 9, :slower)
 expect advice_after([(3, 2, 0), (3, 8, 3)]) == (3, 9, :faster)
+
+// A limit that the next number of diamonds already has sets its speed.
+expect advice_after([(3, 5, 3), (3, 6, 2)]) == (4, 4, :more_diamonds)
+expect advice_after([(4, 2, 4), (3, 5, 3), (3, 6, 2)]) == (4, 3, :more_diamonds)
+
+test "a limit that a slow screen lowered lowers the suggestion too" {
+  var logbook = logbook_of([(4, 10, 4), (3, 10, 3)])
+  expect advise(logbook).level == Level { diamonds: 4, speed: 10 }
+  for edit score in logbook.scores { score.slowed_to = 6 }
+
+  expect advise(logbook).level == Level { diamonds: 4, speed: 7 }
+}

@@ -67,6 +67,14 @@ test "the history lists the newest first, charts the overall, and shows the resu
   expect not tab.is_visible("History") and not tab.is_visible("End this sitting")
 }
 
+test "the chart of the overall has a dot for each sitting, and at most eight numbers along its foot" {
+  (sittings, numbers) = each((8, "1 2 3 4 5 6 7 8"), (9, "2 4 6 8"), (17, "3 6 9 12 15"))
+  tab = open_with_sittings(List.filled(sittings, mixed_plays))
+  tab.click("History")
+  expect tab.count(css("#trend circle")) == sittings
+  expect tab.texts(css("#trend .count:not(.unit)")).join(" ") == numbers
+}
+
 test "a finger can use a sitting and the history on a small phone, whose own date is shown" {
   set_time_limit(120s)
   tab = open_game(width: 360, height: 640, has_touch: true, time_zone: "Pacific/Auckland")

@@ -2,8 +2,9 @@ import json
 import test_tabs { BrowserTab, css, wait }
 import ../dealer { Dealer }
 import ../player {
-  KnownDealer, answer, begin_sitting, detail, end_sitting, headline, history_of, news,
-  open_quick_game, open_with_sittings, play_sitting, result_shown, up_next, wait_for_the_stop,
+  KnownDealer, answer, begin_sitting, cell, clear_everything, detail, end_sitting, headline,
+  history_of, news, open_quick_game, open_with_sittings, play, play_sitting, result_shown, up_next,
+  wait_for_the_stop,
 }
 import ../rules/diary { Diary }
 import ../rules/helpers { mixed_plays }
@@ -207,4 +208,19 @@ test "however a sitting finished, whatever sends its result from the panel does 
 
   expect traces_of_ending(tab).is_empty() and headline(tab) != "You looked away"
   expect history_of(tab).size == 1
+}
+
+test "a result outlasts another tab's practice, but not its Clear" {
+  set_time_limit(120s)
+  first = open_with_sittings(["F".repeat(23)])
+  play_sitting(first, "F")
+  second = open_quick_game()
+  second.click(cell("3 diamonds at 12 "))
+  play(second, 3, 3, 0)
+  expect result_shown(first)[0] == "Overall: 34 cm/s, with no drops."
+  expect first.is_visible("That was the sitting's last round.") and result_shown(second).is_empty()
+
+  clear_everything(second)
+  expect traces_of_ending(first).is_empty()
+  expect first.is_visible("There's nothing left to take back.")
 }

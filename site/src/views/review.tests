@@ -59,6 +59,19 @@ test "the replay plays, pauses and scrubs, and a new round puts an end to it" {
   expect headline(tab) == "Watch for the glint" and not tab.is_visible("Pause")
 }
 
+test "the left arrow pauses the replay a tenth of a second earlier, and stops at its start" {
+  set_time_limit(120s)
+  tab = open_game()
+  play(tab, 3, 3, 0)
+  tab.click("Replay")
+  expect becomes_true(1s, () => time_shown(tab) == "0.2 s")
+  for time in ["0.1 s", "0.0 s", "0.0 s"] {
+    tab.press_in("Time in the replay", "left")
+    wait(500ms)
+    expect time_shown(tab) == time and tab.is_visible("Play")
+  }
+}
+
 test "a replay goes on from where it was when its tab was hidden" {
   set_time_limit(120s)
   tab = open_game()
