@@ -50,13 +50,13 @@ claim before measuring.clear() { dialog.confirm returned true }
 claim before measuring.abandon() { dialog.confirm returned true }
 claim never uses Diary.abandon except [measuring.abandon]
 
-// Nothing is saved except by these, each of which reports whether its save failed.
-claim never uses Storage.set except [
-  progress.change,
-  progress.clear,
-  measuring.change,
-  measuring.clear,
-  sound.toggle,
+// Nothing is saved except by these two, each of which reports whether its save failed.
+claim never uses Storage.set except [saving.change, saving.set]
+
+// Only the rounds, the sittings and the sound setting are saved, and the notice watches all three.
+claim never uses saving.set except [progress.clear, measuring.clear, sound.toggle]
+claim never uses saving.change except [
+  progress.record, progress.forget, measuring.begin, measuring.abandon, measuring.go_on, measuring.record, measuring.leave_round,
 ]
 
 view Page() {

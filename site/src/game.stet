@@ -10,6 +10,7 @@ import ./rules/pace { without_leap }
 import ./rules/replay { Replay }
 import ./rules/round { Round }
 import ./rules/scene { Scene }
+import ./saving
 import ./sound
 
 pub var round: Round? = none
@@ -36,10 +37,13 @@ pub live scene = match (@round, @replay) {
   (none, _) => Scene.of_showcase(@showcase, @showcase_ms)
 }
 
+tested claim saving.may_scroll == not @is_under_way
+
 fn put_on_tray(take next: Round?) {
   @round = next
   @replay = none
   @notice = none
+  saving.allow_scrolling(not @is_under_way)
   progress.leave_round()
 }
 
@@ -76,6 +80,7 @@ pub fn answer() {
   if not answered.answer() { return }
   @round = answered
   @replay = Replay.of(answered)
+  saving.allow_scrolling(true)
   progress.record(answered)
   sound.play(if answered.is_clean() { :clean } else { :flawed })
 }

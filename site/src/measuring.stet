@@ -39,29 +39,30 @@ pub live next_level: Level? = match @diary.upcoming() {
   else => none
 }
 
-pub fn begin() { change(diary => diary.begin()) }
-pub fn abandon() { change(diary => diary.abandon()) }
+pub fn begin() { saving.change(@saved, diary => diary.begin()) }
+pub fn abandon() { saving.change(@saved, diary => diary.abandon()) }
 
+// This saves only if the storage may hold something. If a needless save failed, its notice would
+// stay until the next sitting, however many practice rounds were saved.
 pub fn clear() {
-  claim saving.report called
-
-  // If a needless save failed, the notice would outlast any number of saved practice rounds.
   @saved.read_again()
-  if @diary != Diary() or @is_unreadable or @is_unsaved { @saved.set(Diary()) }
-  saving.report(@is_unsaved)
+
+  // The diary also looks empty if its text can't be read, or if an earlier Clear wasn't saved.
+  may_hold_sittings = @diary != Diary() or @is_unreadable or @is_unsaved
+  if may_hold_sittings { saving.set(@saved, Diary()) }
 }
 
 // Returns the level to play, or none if the sitting turns out to be over.
 pub fn go_on() -> Level? {
   (deal, now) = (Deal { id: page.uuid() }, act_now())
-  level = change(diary => diary.go_on(deal, now))
+  level = saving.change(@saved, diary => diary.go_on(deal, now))
   @own_deal = if level is none { none } else { deal }
   level
 }
 
 pub fn record(score: Score) {
   (deal, now) = (@own_deal else return, act_now())
-  @counted_in = change(diary => {
+  @counted_in = saving.change(@saved, diary => {
     earlier = diary.finished.size
     if diary.answer(deal, score, now) { some(earlier) } else { none }
   })
@@ -90,7 +91,7 @@ pub fn leave_round() {
   @acted_at = none
   @counted_in = none
   (deal, now) = (@own_deal else return, act_now())
-  change(diary => diary.drop_round(deal, now))
+  saving.change(@saved, diary => diary.drop_round(deal, now))
   @own_deal = none
 }
 
@@ -98,12 +99,4 @@ fn act_now() -> Moment {
   now = Clock.now()
   @acted_at = now
   now
-}
-
-fn change<R: Owned>(make_change: pure fn(edit Diary) -> R) -> R {
-  claim saving.report called
-
-  outcome = @saved.change(make_change)
-  saving.report(@is_unsaved)
-  outcome
 }

@@ -46,7 +46,7 @@ pub fn record(round: Round) {
   proved require round.phase() == :answered
 
   (score, id) = (score_of(round), page.uuid())
-  change(logbook => logbook.add(score, id))
+  saving.change(@saved, logbook => logbook.add(score, id))
   measuring.record(score)
   @own_round = OwnRound { id, level: score.level }
   @chosen_level = none
@@ -61,23 +61,11 @@ pub fn take_back() {
 }
 
 // Returns false if another tab has cleared the round, which this one may not have heard yet.
-pub fn forget(id: Text) -> Bool { change(logbook => logbook.take_back(id)) }
+pub fn forget(id: Text) -> Bool { saving.change(@saved, logbook => logbook.take_back(id)) }
 
 pub fn leave_round() { @own_round = none }
 
 pub fn clear() {
-  claim saving.report called
-
-  @saved.set(Logbook {})
-  saving.report(@is_unsaved)
-  measuring.clear()
+  saving.set(@saved, Logbook {})
   @chosen_level = none
-}
-
-fn change<R: Owned>(make_change: pure fn(edit Logbook) -> R) -> R {
-  claim saving.report called
-
-  outcome = @saved.change(make_change)
-  saving.report(@is_unsaved)
-  outcome
 }

@@ -18,10 +18,7 @@ pub fn play(cue: Cue) {
 }
 
 pub fn toggle() {
-  claim saving.report called
-
-  @saved.set(not @is_on)
-  saving.report(@is_unsaved)
+  saving.set(@saved, not @is_on)
   wake()
   play(:pick)
 }

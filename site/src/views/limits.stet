@@ -45,7 +45,9 @@ fn ask_to_clear() {
     is_destructive: true,
   )
 
-  if is_sure { progress.clear() }
+  if not is_sure { return }
+  progress.clear()
+  measuring.clear()
 }
 
 // The two ends of the tradeoff: the fastest that the player has managed, and the most diamonds.

@@ -8,6 +8,7 @@ import ../progress
 import ../rules/level { Level, ShownSpeed, Speed }
 import ../rules/round { Round }
 import ../saving
+import ../sound
 import ./controls { StepButton }
 import ./next_round { NextRound }
 import ./review { Review }
@@ -17,9 +18,10 @@ import ./words { diamonds_text, level_text, speed_text }
 
 pub view Panel() {
   live words = if game.round is some(round) { words_for(round) } else { welcome() }
+  live has_unsaved = progress.is_unsaved or measuring.is_unsaved or sound.is_unsaved
 
   <section id="panel" class="panel" aria-label="The round">
-    if saving.is_notice_due {
+    if @has_unsaved and not saving.is_notice_dismissed {
       <div id="unsaved" class="notices" role="alert">
         "Your changes couldn't be saved on this device. "
         <button on.click={saving.dismiss_notice()}>"Dismiss"</button>
