@@ -7,6 +7,7 @@ import ./dealer { Dealer, RandomDealer }
 import ./game
 import ./keys
 import ./measuring
+import ./own_round
 import ./paint/picture { paint_scene }
 import ./progress
 import ./rules/diary { Diary }
@@ -40,9 +41,9 @@ claim never uses progress.record except [game.answer]
 claim never uses measuring.record except [game.answer]
 
 // There's one way to take a round back, and it spares a round that counts in a sitting.
-claim never uses Logbook.take_back except [progress.forget]
-claim never uses progress.forget except [progress.take_back]
-claim before progress.forget(_) { not measuring.is_own_round_counted }
+claim never uses Logbook.take_back except [progress.take_back]
+claim never uses progress.take_back except [own_round.take_back]
+claim before progress.take_back(_, _) { not own_round.is_counted }
 
 // The chart and the sittings are wiped, and a sitting is ended early, only after a yes.
 claim before progress.clear() { dialog.confirm returned true }
@@ -55,8 +56,15 @@ claim never uses Storage.set except [saving.change, saving.set]
 
 // Only the rounds, the sittings and the sound setting are saved, and the notice watches all three.
 claim never uses saving.set except [progress.clear, measuring.clear, sound.toggle]
+
 claim never uses saving.change except [
-  progress.record, progress.forget, measuring.begin, measuring.abandon, measuring.go_on, measuring.record, measuring.leave_round,
+  progress.record,
+  progress.take_back,
+  measuring.begin,
+  measuring.abandon,
+  measuring.go_on,
+  measuring.record,
+  measuring.drop_round,
 ]
 
 view Page() {

@@ -1,8 +1,7 @@
 // The round that's on the tray, and its replay.
 import ./dealer { Dealer }
 import ./frames { FrameTimer }
-import ./measuring
-import ./progress
+import ./own_round
 import ./rules/cues { cues_between }
 import ./rules/film { Film }
 import ./rules/layout { Piece }
@@ -19,9 +18,8 @@ pub var replay: Replay? = none
 // This carries over from one replay to the next, and isn't saved.
 pub var has_slow_motion = true
 
-// Why the last thing that happened didn't go as the player might expect.
-pub type Notice = looked_away | no_picks_left
-pub var notice: Notice? = none
+// Whether the latest pick was one too many.
+pub var was_pick_refused = false
 
 // This plays while there's no round.
 var showcase = Frozen.of(Film(2, 7))
@@ -42,37 +40,32 @@ tested claim saving.may_scroll == not @is_under_way
 fn put_on_tray(take next: Round?) {
   @round = next
   @replay = none
-  @notice = none
+  @was_pick_refused = false
   saving.allow_scrolling(not @is_under_way)
-  progress.leave_round()
 }
 
 pub fn start() {
   sound.wake()
-  measuring.leave_round()
-  next = if measuring.is_on { measuring.go_on() } else { some(progress.next_level) }
-  put_on_tray(next.map(level => Round(level, Dealer.seeds())))
+  own_round.leave()
+  put_on_tray(own_round.deal().map(level => Round(level, Dealer.seeds())))
 
   // On a small screen, the button may have been below the tray or the instructions.
   Window.scroll("sidebar", 0, 0)
   Window.scroll_into_view("stage")
 }
 
-pub fn give_up() {
-  measuring.leave_round()
+pub fn give_up(has_looked_away: Bool = false) {
+  own_round.leave(has_looked_away: has_looked_away)
   put_on_tray(none)
 }
 
 pub fn toggle(piece: Piece) {
   if @phase != some(:picking) { return }
   var picking = @round else return
-  if picking.toggle(piece) {
-    @round = picking
-    @notice = none
-    sound.play(:pick)
-  } else {
-    @notice = :no_picks_left
-  }
+  @was_pick_refused = not picking.toggle(piece)
+  if @was_pick_refused { return }
+  @round = picking
+  sound.play(:pick)
 }
 
 pub fn answer() {
@@ -81,7 +74,7 @@ pub fn answer() {
   @round = answered
   @replay = Replay.of(answered)
   saving.allow_scrolling(true)
-  progress.record(answered)
+  own_round.record(answered)
   sound.play(if answered.is_clean() { :clean } else { :flawed })
 }
 
@@ -128,10 +121,7 @@ task watch_for_hiding {
 
   while Window.is_visible() { await Window.wait_for(["visibilitychange"]) }
 
-  give_up()
-
-  // If that finished a sitting, the panel has other words, and these mustn't turn up when those go.
-  if measuring.just_finished is none { @notice = :looked_away }
+  give_up(has_looked_away: true)
 }
 
 task idle {

@@ -1,6 +1,7 @@
 // The level that's on offer, with the buttons that change it and start it.
 import ../game
 import ../measuring
+import ../own_round
 import ../progress
 import ../rules/coach { Reason }
 import ../rules/level { Level, most_diamonds, top_speed }
@@ -33,7 +34,7 @@ view NextInPractice(label: Str) {
   live level = progress.next_level
 
   <p class="reason">
-    if progress.offer is some(:taken_back(level)) and level == @level {
+    if own_round.offer is some(:taken_back(level)) and level == @level {
       "Next, the same level again."
     } else if @level == progress.advice.level {
       {explain(progress.advice.reason)}

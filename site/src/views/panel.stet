@@ -4,6 +4,7 @@ import icons { Icon }
 import notices { Notices }
 import ../game
 import ../measuring
+import ../own_round
 import ../progress
 import ../rules/level { Level, ShownSpeed, Speed }
 import ../rules/round { Round }
@@ -62,18 +63,18 @@ pub view Panel() {
 data Words { title: Text, detail: Text }
 
 fn welcome() -> Words {
-  if measuring.just_finished is not none {
+  if own_round.just_finished is not none {
     return Words { title: "The sitting is over", detail: "Its result is kept in your history." }
   }
 
   if measuring.is_on {
     return Words {
-      title: if game.notice is some(:looked_away) { "You looked away" } else { "Your sitting" },
+      title: if own_round.has_looked_away { "You looked away" } else { "Your sitting" },
       detail: "Start each round when you're ready.",
     }
   }
 
-  if game.notice is some(:looked_away) {
+  if own_round.has_looked_away {
     return Words {
       title: "You looked away",
       detail: "That round doesn't count. Try another when you're ready.",
@@ -100,7 +101,7 @@ fn words_for(round: Round) -> Words {
     :dropping | :swirling => "{level_text(round.level)}."
     :picking => picking_hint(round)
     :answered =>
-      how_it_counts(round.level, round.speed_shown(), is_taken_back: progress.is_taken_back)
+      how_it_counts(round.level, round.speed_shown(), is_taken_back: own_round.is_taken_back)
   }
 
   Words { title, detail }
@@ -118,7 +119,7 @@ expect how_it_counts(Level { diamonds: 2, speed: 1 }, 0)
   == "This screen couldn't keep up with 4 cm/s, so the round has no mark on your chart."
 
 fn picking_hint(round: Round) -> Text {
-  if game.notice is some(:no_picks_left) {
+  if game.was_pick_refused {
     return "You have no picks left. Choose one again to put it back."
   }
 

@@ -2,7 +2,7 @@
 import widgets/dialog
 import ../game
 import ../measuring
-import ../progress
+import ../own_round
 import ../rules/sitting { Drop, Sitting, round_count }
 import ./controls { StepButton }
 import ./result { SittingResult }
@@ -42,21 +42,21 @@ fn round_text(sitting: Sitting) -> Text { "Round {sitting.next_number()} of {rou
 
 // Which round is on the tray, and what became of one that was dropped.
 pub view SittingNews() {
-  if measuring.is_own_round_late {
-    counts = if progress.is_taken_back { "counted" } else { "counts" }
+  if own_round.is_late {
+    counts = if own_round.is_taken_back { "counted" } else { "counts" }
     <p class="news">
       "This round is no longer part of a sitting, so it {counts} only as practice."
     </p>
   }
 
-  if measuring.just_finished is some(finished) {
+  if own_round.just_finished is some(finished) {
     <p class="place">"That was the sitting's last round."</p>
     <FreshDrop sitting={finished}/>
   }
 
   sitting = measuring.diary.under_way else return
 
-  if measuring.is_own_round_awaited {
+  if own_round.is_awaited {
     <p class="place">{round_text(sitting)}</p>
     <FreshDrop sitting={sitting}/>
   } else if not game.is_under_way {
@@ -133,7 +133,7 @@ pub view EndSitting() {
 }
 
 pub view FreshResult() {
-  if measuring.just_finished is not none and measuring.summaries.first() is some(summary) {
+  if own_round.just_finished is not none and measuring.summaries.first() is some(summary) {
     <div class="fresh-result">
       <h2>"Your result"</h2>
       <SittingResult summary={summary}/>

@@ -1,14 +1,14 @@
 // The offer to take back the round that's on the tray, or the reason that there's none.
 import icons { Icon }
-import ../progress
+import ../own_round
 import ./controls { StepButton }
 
 pub view TakeBack() {
-  offer = progress.offer else return
+  offer = own_round.offer else return
 
   <div class="take-back" aria-live="polite">
     match offer {
-      :open => <StepButton on.press={progress.take_back()}>
+      :open => <StepButton on.press={own_round.take_back()}>
         <Icon name={icons.undo_2}/>
         "Take it back"
       </StepButton>
