@@ -63,15 +63,16 @@ h1, h2 { font-family: var(--font-heading); }
 }
 
 @media (max-aspect-ratio: 1), (max-width: 40rem) {
-  /* The whole page scrolls here, and a change to the words below the tray mustn't shift it. */
+  /* Keeping the tray still. The whole page scrolls here, and a change to the words below the tray
+     mustn't bring a scrollbar, shift the page or shorten it. views/picking.stet has the rest. */
   @media not (pointer: coarse) { :root { overflow-y: scroll; } }
   .game:has(.piece) { overflow-anchor: none; }
+  .game { min-height: max(100dvh, var(--held-height)); }
 
   .game {
     grid-template: "masthead" auto "stage" min(100vw, 62svh) "side" auto / minmax(0, 1fr);
     align-content: start;
     height: auto;
-    min-height: max(100dvh, var(--held-height));
     background: radial-gradient(ellipse 110% 32rem at 50% 16rem, #14403f, #0c272b 55%, var(--table));
   }
 

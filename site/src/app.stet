@@ -1,5 +1,4 @@
 // A game of keeping your eyes on several diamonds as they swirl among ice cubes.
-import browser
 import icons { Icon }
 import widgets/dialog
 import widgets/tooltips
@@ -20,6 +19,7 @@ import ./speaker { Speaker, WebAudioSpeaker }
 import ./views/help { Help }
 import ./views/limits { Limits }
 import ./views/panel { Panel }
+import ./views/picking
 import ./views/stage { Stage }
 
 with Dealer = RandomDealer {}
@@ -68,22 +68,10 @@ claim never uses saving.change except [
 ]
 
 view Page() {
-  var held_height = 0.0
-
-  // If the page got shorter while it was scrolled to its foot, the tray would slide down.
-  task hold_height {
-    run while game.phase == some(:picking)
-
-    on_exit(() => @held_height = 0.0)
-    whole = document.element("main#game")
-    ResizeObserver(_ => @held_height = whole.get_bounding_client_rect().height).observe(whole)
-    await until false
-  }
-
   <main
     id="game"
     class="game dark"
-    style.--held-height="{@held_height}px"
+    style.--held-height="{picking.held_height}px"
     on.keydown={keys.press(event)}
   >
     <header class="masthead">

@@ -1,0 +1,2 @@
+.notices, .unreadable { color: var(--wrong); }
+.unreadable { margin: 0; }
