@@ -9,7 +9,7 @@ p { margin: 0.2rem 0 0.6rem; color: var(--soft); }
 .sittings { --edge: 1px solid #a9c2ca99; max-height: 16.5rem; border-bottom: var(--edge); }
 .sittings :global(tr:has([aria-current="true"])) { --row-background: var(--accent); }
 
-.plots { display: grid; grid-template-columns: repeat(auto-fit, minmax(min(16rem, 100%), 1fr)); gap: 1rem 2rem; margin-top: 1rem; }
+.charts { display: grid; grid-template-columns: repeat(auto-fit, minmax(min(16rem, 100%), 1fr)); gap: 1rem 2rem; margin-top: 1rem; }
 
 /* On a phone each row is a card. Part of a third shows, as a sign that they scroll. */
 @media (max-width: 30rem) {

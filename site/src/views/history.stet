@@ -6,8 +6,8 @@ import widgets/dialog
 import ../measuring
 import ../rules/history { Summary }
 import ./controls { StepButton }
-import ./plots { TrendPlot }
 import ./result { SittingResult }
+import ./sitting_charts { TrendChart }
 import ./words { brief_text }
 
 pub view History() {
@@ -87,7 +87,7 @@ view Sittings(summaries: List<Summary>) {
       }
     }
   </data_table.Table>
-  <div class="plots">
+  <div class="charts">
     <div id="chosen-sitting" aria-live="polite">
       if @chosen is some(summary) {
         <h3>"Sitting {summary.number}, {locale.date_time(summary.ended)}"</h3>
@@ -97,7 +97,7 @@ view Sittings(summaries: List<Summary>) {
     if summaries.size >= 2 {
       <div id="trend">
         <h3>"Overall, from sitting to sitting"</h3>
-        <TrendPlot summaries={summaries} chosen={@chosen?.number}/>
+        <TrendChart summaries={summaries} chosen={@chosen?.number}/>
       </div>
     }
   </div>

@@ -4,7 +4,8 @@ import ../game
 import ../measuring
 import ../progress
 import ../rules/logbook { Logbook }
-import ./chart { Chart, Mark }
+import ./chart_parts { Cross, Gem }
+import ./practice_chart { PracticeChart }
 import ./words { level_text, speed_text }
 
 pub view Limits() {
@@ -22,14 +23,14 @@ pub view Limits() {
       }
     </header>
     <p class="upshot">{upshot(progress.logbook)}</p>
-    <Chart/>
+    <PracticeChart/>
     <ul class="key">
       <li>
-        <svg viewBox="-8 -8 16 16" aria-hidden="true"><Mark is_within_reach={true}/></svg>
+        <svg viewBox="-8 -8 16 16" aria-hidden="true"><Gem/></svg>
         "All found, at least half the time"
       </li>
       <li>
-        <svg viewBox="-8 -8 16 16" aria-hidden="true"><Mark is_within_reach={false}/></svg>
+        <svg viewBox="-8 -8 16 16" aria-hidden="true"><Cross/></svg>
         "Less often"
       </li>
       <li><span class="next"></span>"Next"</li>

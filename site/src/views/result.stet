@@ -1,7 +1,7 @@
 // A finished sitting's result, in words and as a chart.
 import ../rules/history { Summary }
 import ../rules/report { Change }
-import ./plots { ResultPlot }
+import ./sitting_charts { ResultChart }
 import ./words { diamonds_text, finding_text }
 
 table comparison(change: Change) -> Str {
@@ -27,7 +27,7 @@ pub view SittingResult(summary: Summary) {
         <li><span>"{diamonds_text(finding.diamonds)}: "</span> {finding_text(finding)}</li>
       }
     </ul>
-    <ResultPlot summary={summary}/>
+    <ResultChart summary={summary}/>
   </div>
 }
 

@@ -1,25 +1,37 @@
-// The chart of speed against the number of diamonds. Each level has a cell, which can be chosen.
+// The practice chart of speed against the number of diamonds. Each level has a cell, which can be
+// chosen.
 import ../measuring
 import ../progress
 import ../rules/level { Level, cm_per_second, most_diamonds, top_speed }
 import ../rules/logbook { Tally }
+import ./chart_parts { Axes, Cross, Foot, Gem, Tick, left, right }
 import ./words { level_text }
 
-const left = 30
-const top = 18
-const cell_width = 45
-const cell_height = 20
-const right = left + most_diamonds * cell_width
-const bottom = top + top_speed * cell_height
+const top = 18.0
+const cell_width = (right - left) / F64(most_diamonds)
+const cell_height = 20.0
+const bottom = top + F64(top_speed) * cell_height
 
-fn x_of(diamonds: Int) -> F64 { F64(left) + (F64(diamonds) - 0.5) * F64(cell_width) }
-fn y_of(speed: Int) -> F64 { F64(bottom) - (F64(speed) - 0.5) * F64(cell_height) }
+fn x_of(diamonds: Int) -> F64 { left + (F64(diamonds) - 0.5) * cell_width }
+fn y_of(speed: Int) -> F64 { bottom - (F64(speed) - 0.5) * cell_height }
 
-pub view Chart() {
+const speeds =
+  List.filled_by(top_speed, step => Tick { number: cm_per_second(step + 1), at: y_of(step + 1) })
+
+const counts = List.filled_by(most_diamonds, step => Tick { number: step + 1, at: x_of(step + 1) })
+const foot = Foot { axis: bottom, numbers: bottom + 15.0, edge: bottom + 34.0 }
+
+pub view PracticeChart() {
   live limits = progress.logbook.limits()
 
-  <svg viewBox="0 0 {right} {bottom + 34}" role="img" aria-label={description(@limits)}>
-    <Axes/>
+  <Axes
+    class="practice-chart"
+    aria-label={description(@limits)}
+    speeds={speeds}
+    counts={counts}
+    across="diamonds"
+    foot={foot}
+  >
     <Frontier limits={@limits}/>
     for diamonds in 1..=most_diamonds {
       for speed in 1..=top_speed {
@@ -27,25 +39,12 @@ pub view Chart() {
         <Cell level={level} tally={progress.logbook.tally(level)}/>
       }
     }
-  </svg>
+  </Axes>
 }
 
 fn description(limits: [Level]) -> Text {
   if limits.is_empty() { return "A chart of your limits, which has none yet" }
   "A chart of your limits: {limits.map(level_text).join(", ")}"
-}
-
-view Axes() {
-  <text class="unit" x="0" y="10">"cm/s"</text>
-  for speed in 1..=top_speed {
-    <line class="rule" x1={left} x2={right} y1={y_of(speed)} y2={y_of(speed)}/>
-    <text class="speed" x={left - 8} y={y_of(speed) + 4.0}>"{cm_per_second(speed)}"</text>
-  }
-  <line class="axis" x1={left} x2={right} y1={bottom} y2={bottom}/>
-  for diamonds in 1..=most_diamonds {
-    <text class="count" x={x_of(diamonds)} y={bottom + 15}>"{diamonds}"</text>
-  }
-  <text class="unit count" x={(left + right) / 2} y={bottom + 30}>"diamonds"</text>
 }
 
 // The line through the player's limits, with all that's beneath it shaded.
@@ -73,29 +72,21 @@ view Cell(level: Level, tally: Tally) {
     on.click={progress.choose_level(level)}
   >
     <rect
-      x={-F64(cell_width) / 2.0}
-      y={-F64(cell_height) / 2.0}
+      x={-cell_width / 2.0}
+      y={-cell_height / 2.0}
       width={cell_width}
       height={cell_height}
       rx="5"
     />
     if tally.is_within_reach() {
-      <Mark is_within_reach={true}/>
+      <Gem/>
     } else if tally.played > 0 {
-      <Mark is_within_reach={false}/>
+      <Cross/>
     }
     if tally.played > 1 {
       <text class="tally" x="8" y="3.5">"{tally.clean}/{tally.played}"</text>
     }
   </g>
-}
-
-pub view Mark(is_within_reach: Bool) {
-  if is_within_reach {
-    <path class="held" d="M -7 -2 L -4 -6 H 4 L 7 -2 L 0 7 Z"/>
-  } else {
-    <path class="missed" d="M -4 -4 L 4 4 M 4 -4 L -4 4"/>
-  }
 }
 
 fn tip_for(level: Level, tally: Tally) -> Text {
