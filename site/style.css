@@ -32,6 +32,10 @@ body { margin: 0; background: var(--table); }
 
 h1, h2 { font-family: var(--font-heading); }
 
+/* These are classes, so that the headings inside Stet's own widgets keep their look. */
+.heading { font-size: 1.55rem; font-weight: 400; }
+.subheading { font-size: 0.72rem; letter-spacing: 0.1em; text-transform: uppercase; }
+
 /* The look's gray buttons are too warm for this table. */
 .game, .game dialog { --secondary: #18323b; --accent: #21434e; --popover: #0c2129; }
 

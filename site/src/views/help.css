@@ -1,6 +1,6 @@
 .help { display: grid; gap: 0.45rem; }
-h2 { margin: 0; font-size: 1.55rem; font-weight: 400; outline: none; }
-h3 { margin: 0.5rem 0 0; color: var(--gold); font-size: 0.72rem; letter-spacing: 0.1em; text-transform: uppercase; }
+h2 { margin: 0; outline: none; }
+h3 { margin: 0.5rem 0 0; color: var(--gold); }
 p, ol { margin: 0; color: var(--soft); }
 ol { padding-left: 1.3rem; }
 b { color: var(--foreground); }

@@ -21,24 +21,24 @@ pub view Help() {
   if @is_open {
     <dialog.Dialog aria-label="How to play" on.close={@is_open = false}>
       <div class="help">
-        <h2 tabindex="-1" autofocus>"How to play"</h2>
+        <h2 class="heading" tabindex="-1" autofocus>"How to play"</h2>
         <Steps/>
-        <h3>"The thief plays fair"</h3>
+        <h3 class="subheading">"The thief plays fair"</h3>
         <p>
           "Diamonds and ice look and move alike. No diamond is added or taken away, and no two pieces "
           "trade places, even beneath a napkin. You aren't asked until every piece is uncovered and apart."
         </p>
-        <h3>"A tip"</h3>
+        <h3 class="subheading">"A tip"</h3>
         <p>
           "Don't chase them one at a time. Rest your eyes between them, and follow the shape that they make."
         </p>
-        <h3>"Take it back"</h3>
+        <h3 class="subheading">"Take it back"</h3>
         <p>
           "If a finger slipped or a blind guess came off, press Take it back before you start another "
           "round or reload. Your chart forgets that round, and its level is offered again. There's no "
           "redo, and a round that counts in a sitting can't be taken back."
         </p>
-        <h3>"Measure me"</h3>
+        <h3 class="subheading">"Measure me"</h3>
         <AboutSittings/>
         <p>
           "A round reads as its speed, plus 2 cm/s for a full score or minus 2 for a miss, and a drop "
@@ -46,7 +46,7 @@ pub view Help() {
           "overall is the mean of the three. It takes 5 cm/s to be better or worse than last time. "
           "History has every sitting that you've finished."
         </p>
-        <h3>"Keys"</h3>
+        <h3 class="subheading">"Keys"</h3>
         <shortcuts.Sheet commands={keys.fixed_commands}/>
         <p>"To pick a piece or put it back, type its letter."</p>
         <p>

@@ -1,7 +1,7 @@
 .history { width: min(46rem, 100vw - 1.5rem); max-width: none; }
 header { display: flex; align-items: center; justify-content: space-between; }
-h2 { margin: 0; font-size: 1.55rem; font-weight: 400; }
-h3 { margin: 0 0 0.4rem; color: var(--gold); font-size: 0.72rem; letter-spacing: 0.1em; text-transform: uppercase; }
+h2 { margin: 0; }
+h3 { margin: 0 0 0.4rem; color: var(--gold); }
 p { margin: 0.2rem 0 0.6rem; color: var(--soft); }
 
 /* Half of a sixth row shows, as a sign that they scroll. Without an edge, a row that's cut off

@@ -17,7 +17,7 @@ pub view History() {
   if @is_open {
     <dialog.Dialog class="history" aria-label="Your sittings" on.close={@is_open = false}>
       <header>
-        <h2>"Your sittings"</h2>
+        <h2 class="heading">"Your sittings"</h2>
         <button on.click={@is_open = false}>"Close"</button>
       </header>
       if measuring.summaries.is_empty() {
@@ -90,13 +90,13 @@ view Sittings(summaries: List<Summary>) {
   <div class="charts">
     <div id="chosen-sitting" aria-live="polite">
       if @chosen is some(summary) {
-        <h3>"Sitting {summary.number}, {locale.date_time(summary.ended)}"</h3>
+        <h3 class="subheading">"Sitting {summary.number}, {locale.date_time(summary.ended)}"</h3>
         <SittingResult summary={summary}/>
       }
     </div>
     if summaries.size >= 2 {
       <div id="trend">
-        <h3>"Overall, from sitting to sitting"</h3>
+        <h3 class="subheading">"Overall, from sitting to sitting"</h3>
         <TrendChart summaries={summaries} chosen={@chosen?.number}/>
       </div>
     }

@@ -24,7 +24,7 @@
 .follow [aria-pressed="true"] { background: #fff; color: var(--table); }
 @media (pointer: coarse) { .follow button, .options label { min-height: 2.5rem; } }
 
-h3 { margin: 0 0 0.25rem; color: var(--soft); font-size: 0.72rem; letter-spacing: 0.1em; text-transform: uppercase; }
+h3 { margin: 0 0 0.25rem; color: var(--soft); }
 .no-encounters { margin: 0; color: var(--soft); }
 
 /* Half of a row shows at the bottom of a long list, as a sign that it scrolls. */

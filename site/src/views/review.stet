@@ -127,7 +127,7 @@ view Encounters(replay: Replay) {
   }
 
   <div>
-    <h3 aria-live="polite">
+    <h3 class="subheading" aria-live="polite">
       if replay.followed is none { {@total} } else { "{@shown.size} of {@total}" }
     </h3>
     if replay.followed is some(diamond) and @shown.is_empty() {

@@ -1,4 +1,4 @@
-h2 { margin: 0 0 0.2rem; font-size: 1.55rem; font-weight: 400; }
+h2 { margin: 0 0 0.2rem; }
 p { margin: 0; color: var(--soft); }
 b, .place { color: var(--gold); font-weight: 600; }
 .place, .news { margin-top: 0.4rem; }

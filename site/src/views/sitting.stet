@@ -15,7 +15,7 @@ pub view MeasureMe() {
   if @is_open {
     <dialog.Dialog aria-label="A measured sitting" on.close={@is_open = false}>
       <div class="offer">
-        <h2>"A measured sitting"</h2>
+        <h2 class="heading">"A measured sitting"</h2>
         <AboutSittings/>
         <footer>
           <button on.click={@is_open = false}>"Not now"</button>
@@ -135,7 +135,7 @@ pub view EndSitting() {
 pub view FreshResult() {
   if own_round.just_finished is not none and measuring.summaries.first() is some(summary) {
     <div class="fresh-result">
-      <h2>"Your result"</h2>
+      <h2 class="heading">"Your result"</h2>
       <SittingResult summary={summary}/>
     </div>
   }

@@ -14,7 +14,7 @@ pub view Status() {
   }
 
   <div role="status">
-    <h2>{@words.title}</h2>
+    <h2 class="heading">{@words.title}</h2>
     <p>{@words.detail}</p>
     <SittingNews/>
   </div>
