@@ -4,7 +4,7 @@ import math { tau }
 import vectors { vec2 }
 import ../rules/scene { Look, Sprite }
 import ../rules/spot { polar }
-import ./shapes { Pen, fill, glow, origin, shaded, stroke, trace_box, trace_circle, trace_line }
+import ./shapes { Pen, fill, glow, origin, shaded, stroke, trace_box, trace_line }
 
 // With its rounded corners, a cube just fits the circle that the physics gives it.
 const cube_side = 28.0

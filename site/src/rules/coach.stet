@@ -1,6 +1,6 @@
 // Suggests the next round. It raises or lowers the speed until it has found the edge for one number
 // of diamonds, and then moves on to the next number, so that twenty rounds or so fill the chart.
-import ./level { DiamondCount, Level, Speed, most_diamonds, top_speed }
+import ./level { DiamondCount, Level, most_diamonds, top_speed }
 import ./logbook { Logbook, Score }
 
 pub type Reason = first_round | faster | slower | more_diamonds | back_to_one

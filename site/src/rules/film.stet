@@ -3,7 +3,7 @@
 import random
 import vectors { vec2 }
 import ./easing { ramp }
-import ./layout { Layout, are_apart, follows, piece_count, separate_distance }
+import ./layout { Layout, follows, piece_count }
 import ./level { Speed, cm_per_second }
 import ./napkin { Napkin }
 import ./physics { Forces, Physics }

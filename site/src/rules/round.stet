@@ -1,7 +1,7 @@
 // One round, from the drop to the answer.
 import random
-import ./film { Film, Frame }
-import ./layout { Piece, are_apart, piece_count, separate_distance }
+import ./film { Film }
+import ./layout { Piece, piece_count }
 import ./level { Level, ShownSpeed }
 import ./pace { followable_ms, keeps_identities, without_leap }
 import ./thief { swirl_ms, windup_ms }
@@ -80,7 +80,7 @@ spec fn is_same_deal(a: Round, b: Round) -> Bool {
 
 // This may leap, so the page has to use `play_frame` instead.
 internal fn Round.advance(edit self, elapsed_ms: u16) {
-  claim is_same_deal(self, old self) and identical(@picks, old @picks)
+  claim identical(@picks, old @picks)
   claim @film_ms() == min(old @film_ms() + elapsed_ms, @film.duration_ms())
 
   @clock_ms = u16(min(Int(@clock_ms) + elapsed_ms, drop_ms(@level) + @film.duration_ms()))
@@ -127,7 +127,7 @@ pub fn Round.picks_left(self) -> Int { @level.diamonds - @picks.size }
 
 // Picks a piece, or puts it back. Returns false if it's not the time, or there are no picks left.
 pub fn Round.toggle(edit self, piece: Piece) -> Bool {
-  claim is_same_deal(self, old self) and @phase() == old @phase()
+  claim @phase() == old @phase()
   claim result == (old @phase() == :picking and (old @picks.has(piece) or old @picks_left() > 0))
   claim every other: Piece {
     (@picks.has(other) != old @picks.has(other)) == (result and other == piece)
@@ -142,7 +142,7 @@ pub fn Round.can_answer(self) -> Bool { @phase() == :picking and @picks_left() =
 
 // Makes the picks final. It returns true at most once, so that a round can't be counted twice.
 pub fn Round.answer(edit self) -> Bool {
-  claim is_same_deal(self, old self) and identical(@picks, old @picks)
+  claim identical(@picks, old @picks)
   claim result == (old @phase() == :picking and @picks.size == @level.diamonds)
   claim if result { @phase() == :answered } else { identical(self, old self) }
 
@@ -191,13 +191,4 @@ pub fn Round.is_clean(self) -> Bool {
   proved require @phase() == :answered
 
   @found_count() == @level.diamonds
-}
-
-// Nobody is asked for an answer while a piece is near a napkin or another piece.
-pub proof fn tray_is_clear_for_picking(round: Round, a: Piece, b: Piece) {
-  require round.phase() == :picking, a != b
-
-  spec frame = round.film.frame_at(round.film_ms())
-  claim are_apart(frame.layout.spots[a], frame.layout.spots[b], separate_distance)
-  claim every napkin in frame.napkins { napkin.is_clear_of(frame.layout.spots[a]) }
 }

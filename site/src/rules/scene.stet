@@ -120,8 +120,8 @@ fn dropping(round: Round, order: Int) -> Look {
 // The strength of a glint that began this long ago.
 pub fn flash(age_ms: Int) -> F64 { ramp(age_ms, 0, 250) - ramp(age_ms, 300, 1000) }
 
-// The tray that idles before the first round. It plays forward and back with three diamonds in
-// plain sight, and they take turns to twinkle.
+// The tray that idles whenever there's no round: as the page opens, and after a round is called
+// off. It plays forward and back with three diamonds in plain sight, which take turns to twinkle.
 pub fn Scene.of_showcase(film: Film, clock_ms: Int) -> Scene {
   length = max(film.duration_ms(), 1)
   var scene = Scene.of_ice(film, length - (clock_ms % (2 * length) - length).abs())
