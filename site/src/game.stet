@@ -75,7 +75,7 @@ pub fn answer() {
   @replay = Replay.of(answered)
   saving.allow_scrolling(true)
   own_round.record(answered)
-  sound.play(if answered.is_clean() { :clean } else { :flawed })
+  sound.play(if answered.has_full_score() { :full } else { :miss })
 }
 
 pub fn play_or_pause() {

@@ -6,7 +6,7 @@ with test_tabs, Dealer = player.KnownDealer {}, Speaker = player.SilentSpeaker {
 
 test "a round is heard from the drop to the result" {
   set_time_limit(120s)
-  (mistakes, ending) = each((0, Cue.clean), (1, Cue.flawed))
+  (mistakes, ending) = each((0, Cue.full), (1, Cue.miss))
   player.play(player.open_game(), 3, 3, mistakes)
   heard = Speaker.play.calls.map(call => call.args.cue)
   expect heard.any(cue => cue is :bump(_))

@@ -47,8 +47,8 @@ fn bells_for(cue: Cue) -> List<Bell> {
     :bump(strength) => clink(strength)
     :glint => arpeggio([2093.0, 2637.0, 3136.0, 4186.0], 0.025, 0.05)
     :pick => [Bell { pitch: 1175.0, volume: 0.05, length: 0.15 }]
-    :clean => arpeggio([784.0, 988.0, 1175.0, 1568.0], 0.07, 0.09)
-    :flawed => arpeggio([440.0, 349.0], 0.07, 0.16)
+    :full => arpeggio([784.0, 988.0, 1175.0, 1568.0], 0.07, 0.09)
+    :miss => arpeggio([440.0, 349.0], 0.07, 0.16)
   }
 }
 

@@ -8,14 +8,14 @@ pub data Advice { level: Level, reason: Reason }
 
 pub fn advise(logbook: Logbook) -> Advice {
   // After a miss the next round is easier in some way, unless that was the easiest of all.
-  claim if logbook.scores.last() is some(last) and not last.is_clean() {
+  claim if logbook.scores.last() is some(last) and not last.is_full() {
     result.level.speed < last.level.speed
       or result.level.diamonds < last.level.diamonds
       or result.level == Level { diamonds: 1, speed: 1 }
   }
 
-  // After a clean round it's harder in some way, or else it's at the top speed.
-  claim if logbook.scores.last() is some(last) and last.is_clean() {
+  // After a full score it's harder in some way, or else it's at the top speed.
+  claim if logbook.scores.last() is some(last) and last.is_full() {
     result.level.speed > last.level.speed
       or result.level.diamonds > last.level.diamonds
       or result.level.speed == top_speed
@@ -35,11 +35,11 @@ pub fn advise(logbook: Logbook) -> Advice {
 
   Level { diamonds, speed } = last.level
   if not has_just_turned(logbook.scores) {
-    if last.is_clean() and speed < top_speed {
+    if last.is_full() and speed < top_speed {
       return Advice { level: Level { diamonds, speed: speed + 1 }, reason: :faster }
     }
 
-    if not last.is_clean() and speed > 1 {
+    if not last.is_full() and speed > 1 {
       return Advice { level: Level { diamonds, speed: speed - 1 }, reason: :slower }
     }
   }
@@ -48,17 +48,17 @@ pub fn advise(logbook: Logbook) -> Advice {
 }
 
 // Whether the last two rounds had as many diamonds, at speeds no more than a step apart, and just
-// one of them was clean.
+// one of them had a full score.
 fn has_just_turned(scores: [Score]) -> Bool {
   [.., before, last] = scores else return false
   before.level.diamonds == last.level.diamonds
     and (before.level.speed - last.level.speed).abs() <= 1
-    and before.is_clean() != last.is_clean()
+    and before.is_full() != last.is_full()
 }
 
 fn move_on(logbook: Logbook, last: Score) -> Advice {
   Level { diamonds, speed } = last.level
-  managed = if last.is_clean() { speed } else { speed - 1 }
+  managed = if last.is_full() { speed } else { speed - 1 }
   if diamonds < most_diamonds and managed > 0 {
     wanted = past_limit(logbook, diamonds + 1) else (managed - 1)
     level = Level { diamonds: diamonds + 1, speed: wanted.clamp(1, managed) }

@@ -6,7 +6,7 @@ import ./round { drop_ms }
 import ./scene { glint_ms, landing_ms }
 
 // A bump's strength runs from 0 to 1.
-pub type Cue = landing | glint | bump(F64) | pick | clean | flawed
+pub type Cue = landing | glint | bump(F64) | pick | full | miss
 
 // A gentler bump than this is silent.
 const quietest_bump = 0.35

@@ -8,7 +8,7 @@ fn gaps(film: Film, a: Piece, b: Piece) -> List<F64> {
   })
 }
 
-test "a clean round has no encounters" {
+test "a round with a full score has no encounters" {
   expect encounters_in(answered(stopped_round(4, speed: 8), 0)).is_empty()
 }
 

@@ -30,8 +30,8 @@ fn Score.counts_at(self, level: Level) -> Bool {
   @level.diamonds == level.diamonds and @speed_shown() == level.speed
 }
 
-// A round is clean if every diamond was found.
-pub fn Score.is_clean(self) -> Bool { @found == @level.diamonds }
+// A score is full if every diamond was found.
+pub fn Score.is_full(self) -> Bool { @found == @level.diamonds }
 
 // The oldest round comes first.
 pub data Logbook { scores: List<Score> = [] }
@@ -63,23 +63,23 @@ pub fn Logbook.take_back(edit self, id: Text) -> Bool {
   true
 }
 
-pub data Tally { clean: Int, played: Int }
+pub data Tally { full: Int, played: Int }
 
 pub fn Logbook.tally(self, level: Level) -> Tally {
   Tally {
-    clean: @scores.count(score => score.counts_at(level) and score.is_clean()),
+    full: @scores.count(score => score.counts_at(level) and score.is_full()),
     played: @scores.count(score => score.counts_at(level)),
   }
 }
 
-// A level is within the player's reach if at least half of their rounds at it were clean.
-pub fn Tally.is_within_reach(self) -> Bool { @clean > 0 and @clean >= @played - @clean }
+// A level is within the player's reach if at least half of their rounds at it had a full score.
+pub fn Tally.is_within_reach(self) -> Bool { @full > 0 and @full >= @played - @full }
 
 // The claims' own count, from the scores alone.
 spec fn usually_finds_all(scores: [Score], diamonds: Int, speed: Int) -> Bool {
   played = scores.count(it => was_seen_at(it, diamonds, speed))
-  clean = scores.count(it => was_seen_at(it, diamonds, speed) and it.found == diamonds)
-  played > 0 and 2 * clean >= played
+  full = scores.count(it => was_seen_at(it, diamonds, speed) and it.found == diamonds)
+  played > 0 and 2 * full >= played
 }
 
 spec fn was_seen_at(score: Score, diamonds: Int, speed: Int) -> Bool {

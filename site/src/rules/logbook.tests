@@ -1,12 +1,12 @@
 import ./helpers { logbook_of, score_at }
 
-test "a limit is the fastest speed at which at least half of the rounds were clean" {
+test "a limit is the fastest speed at which at least half of the rounds had a full score" {
   logbook = logbook_of([
     (3, 2, 3), (3, 3, 1), (3, 4, 3), (3, 4, 2), (3, 5, 3), (3, 5, 2), (3, 5, 0), (4, 9, 3),
     (2, 10, 2),
   ])
 
-  expect logbook.tally(Level { diamonds: 3, speed: 5 }) == Tally { clean: 1, played: 3 }
+  expect logbook.tally(Level { diamonds: 3, speed: 5 }) == Tally { full: 1, played: 3 }
   expect logbook.limit(3) == some(4) and logbook.limit(2) == some(10)
   expect logbook.limit(4) is none and logbook.limit(1) is none
 }

@@ -5,7 +5,7 @@ fn replay_of(speed: Int, mistakes: Int) -> Replay {
   Replay.of(answered(stopped_round(4, speed: speed), mistakes)) else panic("it was answered")
 }
 
-test "a clean round replays from the start at its own speed, and stops at the end" {
+test "a round with a full score replays from the start at its own speed, and stops at the end" {
   var replay = replay_of(5, 0)
   expect replay.time_ms() == replay.duration_ms() and not replay.is_playing
   replay.play_or_pause()

@@ -187,7 +187,7 @@ pub fn Round.found_count(self) -> Int {
   @diamonds.count(diamond => @picks.has(diamond))
 }
 
-pub fn Round.is_clean(self) -> Bool {
+pub fn Round.has_full_score(self) -> Bool {
   proved require @phase() == :answered
 
   @found_count() == @level.diamonds

@@ -93,7 +93,7 @@ pub fn Sitting.answer(edit self, score: Score) {
   claim is_after_answer(old self, self, score)
 
   speed = score.speed_shown()
-  @add(if score.is_clean() { :full(speed) } else { :miss(speed) })
+  @add(if score.is_full() { :full(speed) } else { :miss(speed) })
 }
 
 pub fn Sitting.drop_round(edit self) {

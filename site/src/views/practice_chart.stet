@@ -84,12 +84,12 @@ view Cell(level: Level, tally: Tally) {
       <Cross/>
     }
     if tally.played > 1 {
-      <text class="tally" x="8" y="3.5">"{tally.clean}/{tally.played}"</text>
+      <text class="tally" x="8" y="3.5">"{tally.full}/{tally.played}"</text>
     }
   </g>
 }
 
 fn tip_for(level: Level, tally: Tally) -> Text {
   if tally.played == 0 { return "{level_text(level)}: not tried" }
-  "{level_text(level)}: all found in {tally.clean} of {tally.played.with_noun("round", "rounds")}"
+  "{level_text(level)}: all found in {tally.full} of {tally.played.with_noun("round", "rounds")}"
 }

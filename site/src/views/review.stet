@@ -25,7 +25,7 @@ pub view Review(replay: Replay) {
   </div>
   if not replay.encounters.is_empty() or replay.followed is not none {
     <Encounters replay={replay}/>
-  } else if not replay.round.is_clean() {
+  } else if not replay.round.has_full_score() {
     <p class="no-encounters">
       "No lost diamond came within 2 cm of a cube that you picked. Watch the replay to see where it went."
     </p>

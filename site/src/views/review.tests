@@ -7,7 +7,7 @@ with test_tabs, Dealer = KnownDealer {}
 
 fn time_shown(tab: BrowserTab) -> Text { tab.texts(css(".transport .time"))[0] }
 
-test "a flawed answer lists its verdicts and encounters, and each leads to its moment" {
+test "a miss lists its verdicts and encounters, and each leads to its moment" {
   set_time_limit(120s)
   tab = open_game()
   play(tab, 3, 3, 2)
