@@ -1,6 +1,6 @@
 import test_tabs { css, role, wait }
-import ./dealer { Dealer }
-import ./player { KnownDealer, headline, open_game, picks, wait_for_the_stop }
+import ./dealer { Dealer, RandomDealer }
+import ./player { KnownDealer, detail, headline, open_game, picks, wait_for_the_stop }
 
 with test_tabs, Dealer = KnownDealer {}
 
@@ -23,6 +23,25 @@ test "a whole round can be played by keyboard" {
   tab.key_up("enter")
   expect headline(tab) == "You found all 3"
 
+  tab.press("r")
+  expect tab.is_visible("Pause")
+  tab.press("enter")
+  expect headline(tab) == "Watch for the glint"
+  tab.press("escape")
+  expect headline(tab) == "Don't blink"
+}
+
+test "README.md's first round goes as it says, whatever is dealt" with Dealer = RandomDealer {} {
+  set_time_limit(120s)
+  tab = open_game()
+  tab.press("enter")
+  expect headline(tab) == "Watch for the glint" and detail(tab) == "3 diamonds at 12 cm/s."
+  wait_for_the_stop(tab)
+  expect headline(tab) == "Pick out 3 diamonds"
+  for key in ["a", "b", "c", "enter"] { tab.press(key) }
+
+  expect headline(tab).starts_with("You found") or headline(tab) == "Nothing but ice"
+  expect tab.is_visible("1 round")
   tab.press("r")
   expect tab.is_visible("Pause")
   tab.press("enter")
