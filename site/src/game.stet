@@ -35,6 +35,7 @@ pub live scene = match (@round, @replay) {
   (none, _) => Scene.of_showcase(@showcase, @showcase_ms)
 }
 
+// saving.stet has to be told this, since it imports none of the page.
 tested claim saving.may_scroll == not @is_under_way
 
 fn put_on_tray(take next: Round?) {
