@@ -4,16 +4,15 @@
 pub const left = 30.0
 pub const right = 300.0
 
-// A number on an axis, and how far down or across the chart it is.
-pub data Tick { key number: Int, at: F64 }
-
 // The heights of a chart's axis, of the numbers below that, and of the whole.
 pub data Foot { axis: F64, numbers: F64, edge: F64 }
 
-// Speeds in cm/s go up the side. `across` says what the numbers along the foot count.
+// `speeds` go up the side, in cm/s, and `counts` go along the foot. `across` says what they count.
 pub view Axes(
-  speeds: List<Tick>,
-  counts: List<Tick>,
+  speeds: [Int],
+  y_of: fn(Int) -> F64,
+  counts: [Int],
+  x_of: fn(Int) -> F64,
   across: Str,
   foot: Foot,
   children: view(),
@@ -22,15 +21,16 @@ pub view Axes(
   <svg viewBox="0 0 {right} {foot.edge}" role="img" ...>
     <text class="unit" x="0" y="10">"cm/s"</text>
     for speed in speeds {
-      if speed.at != foot.axis {
-        <line class="rule" x1={left} x2={right} y1={speed.at} y2={speed.at}/>
+      y = y_of(speed)
+      if y != foot.axis {
+        <line class="rule" x1={left} x2={right} y1={y} y2={y}/>
       }
-      <text class="speed" x={left - 8.0} y={speed.at + 4.0}>"{speed.number}"</text>
+      <text class="speed" x={left - 8.0} y={y + 4.0}>"{speed}"</text>
     }
     <line class="axis" x1={left} x2={right} y1={foot.axis} y2={foot.axis}/>
     <text class="unit count" x={(left + right) / 2.0} y={foot.numbers + 15.0}>{across}</text>
     for count in counts {
-      <text class="count" x={count.at} y={foot.numbers}>"{count.number}"</text>
+      <text class="count" x={x_of(count)} y={foot.numbers}>"{count}"</text>
     }
     children()
   </svg>

@@ -75,6 +75,14 @@ test "the chart of the overall has a dot for each sitting, and at most eight num
   expect tab.texts(css("#trend .count:not(.unit)")).join(" ") == numbers
 }
 
+test "the numbers along the foot move with their dots when another tab finishes a sitting" {
+  tab = open_with_sittings([mixed_plays, mixed_plays])
+  tab.click("History")
+  expect tab.attribute(css("#trend .count", text: "1"), "x") == some("97.5")
+  tab.store(:local, "sittings", json.encode(diary_of([mixed_plays, mixed_plays, mixed_plays])))
+  expect tab.attribute(css("#trend .count", text: "1"), "x") == some("75")
+}
+
 test "a finger can use a sitting and the history on a small phone, whose own date is shown" {
   set_time_limit(120s)
   tab = open_game(width: 360, height: 640, has_touch: true, time_zone: "Pacific/Auckland")

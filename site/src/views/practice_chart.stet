@@ -4,7 +4,7 @@ import ../measuring
 import ../progress
 import ../rules/level { Level, cm_per_second, most_diamonds, top_speed }
 import ../rules/logbook { Tally }
-import ./chart_parts { Axes, Cross, Foot, Gem, Tick, left, right }
+import ./chart_parts { Axes, Cross, Foot, Gem, left, right }
 import ./words { level_text }
 
 const top = 18.0
@@ -15,10 +15,6 @@ const bottom = top + F64(top_speed) * cell_height
 fn x_of(diamonds: Int) -> F64 { left + (F64(diamonds) - 0.5) * cell_width }
 fn y_of(speed: Int) -> F64 { bottom - (F64(speed) - 0.5) * cell_height }
 
-const speeds =
-  List.filled_by(top_speed, step => Tick { number: cm_per_second(step + 1), at: y_of(step + 1) })
-
-const counts = List.filled_by(most_diamonds, step => Tick { number: step + 1, at: x_of(step + 1) })
 const foot = Foot { axis: bottom, numbers: bottom + 15.0, edge: bottom + 34.0 }
 
 pub view PracticeChart() {
@@ -27,8 +23,10 @@ pub view PracticeChart() {
   <Axes
     class="practice-chart"
     aria-label={description(@limits)}
-    speeds={speeds}
-    counts={counts}
+    speeds={List.filled_by(top_speed, at => cm_per_second(at + 1))}
+    y_of={speed => y_of(speed / cm_per_second(1))}
+    counts={List.filled_by(most_diamonds, at => at + 1)}
+    x_of={x_of}
     across="diamonds"
     foot={foot}
   >

@@ -1,7 +1,7 @@
 // The charts of one sitting's result, and of the overall from sitting to sitting.
 import ../rules/history { Summary }
 import ../rules/report { Report, top_reading }
-import ./chart_parts { Axes, Cross, Foot, Tick, left, right }
+import ./chart_parts { Axes, Cross, Foot, left, right }
 import ./words { diamonds_text, finding_text }
 
 const top = 20.0
@@ -11,19 +11,19 @@ fn y_of(cm_per_second: Int) -> F64 {
   bottom - (bottom - top) * F64(cm_per_second) / F64(top_reading)
 }
 
-const speeds = [0, 10, 20, 30, 40].map(speed => Tick { number: speed, at: y_of(speed) })
+const speeds = [0, 10, 20, 30, 40]
 const foot = Foot { axis: bottom, numbers: bottom + 18.0, edge: bottom + 36.0 }
 
 fn x_of(diamonds: Int) -> F64 { left + (right - left) * F64(diamonds - 1) / 6.0 }
 
 pub view ResultChart(summary: Summary) {
-  counts = summary.report.findings.map(it => Tick { number: it.diamonds, at: x_of(it.diamonds) })
-
   <Axes
     class="sitting-chart"
     aria-label={description(summary)}
     speeds={speeds}
-    counts={counts}
+    y_of={y_of}
+    counts={summary.report.findings.map(it => Int(it.diamonds))}
+    x_of={x_of}
     across="diamonds"
     foot={foot}
   >
@@ -69,23 +69,24 @@ view Findings(report: Report) {
 // With more numbers than this along the foot, they'd run together.
 const most_counts = 8
 
+fn x_among(sittings: Int, number: Int) -> F64 {
+  left + (right - left) * (F64(number) - 0.5) / F64(sittings)
+}
+
 // The sittings are given newest first, and drawn with the oldest on the left.
 pub view TrendChart(summaries: List<Summary>, chosen: Int?) {
   oldest_first = summaries.reversed()
   overalls = oldest_first.map(it => "{it.report.overall}").join(", ")
-  points = oldest_first.map(it => {
-    (left + (right - left) * (F64(it.number) - 0.5) / F64(summaries.size), y_of(it.report.overall))
-  })
-
-  counts = oldest_first
-    .filter(it => it.number % summaries.size.ceil_div(most_counts) == 0)
-    .map(it => Tick { number: it.number, at: points[it.number - 1].0 })
+  points = oldest_first.map(it => (x_among(summaries.size, it.number), y_of(it.report.overall)))
+  step = summaries.size.ceil_div(most_counts)
 
   <Axes
     class="sitting-chart"
     aria-label="A chart of your overall in cm/s, from the first sitting to the last: {overalls}"
     speeds={speeds}
-    counts={counts}
+    y_of={y_of}
+    counts={oldest_first.map(it => it.number).filter(number => number % step == 0)}
+    x_of={number => x_among(summaries.size, number)}
     across="sitting"
     foot={foot}
   >
